@@ -1,0 +1,66 @@
+// What the engineer supplies: a motor, a battery and the shape of the table.
+//
+// Every quantity is a decimal with three places, so that the limits can be tested exactly. The
+// ranges are far beyond any scooter's, and keep that arithmetic within 128 bits.
+import json { Json }
+
+pub const highest_rpm = 60_000
+pub const max_current_steps = 32_767  // An entry has 15 bits for the size of each current.
+pub const max_axis_steps = 255        // The controller can index a row or a column with a byte.
+
+pub type Quantity = Decimal(3)
+pub type PolePairs = Int where 1 <= it <= 100
+pub type Milliohms = Quantity where 0.001 <= it <= 10_000
+pub type Microhenries = Quantity where 0.001 <= it <= 100_000
+pub type Milliwebers = Quantity where 0.001 <= it <= 1_000
+pub type Watts = Quantity where 0 <= it <= 10_000
+pub type Amps = Quantity where 0.001 <= it <= 1_000
+pub type StepAmps = Quantity where 0.001 <= it <= 50
+pub type Volts = Quantity where 0.001 <= it <= 1_000
+pub type NewtonMeters = Quantity where 0.001 <= it <= 1_000
+pub type Rpm = Int where 0 <= it <= highest_rpm
+pub type PositiveRpm = Int where 1 <= it <= highest_rpm
+
+// Currents and flux are peak values for one phase.
+pub data Motor {
+  pole_pairs: PolePairs,
+  resistance_milliohms: Milliohms,
+  d_inductance_microhenries: Microhenries,
+  q_inductance_microhenries: Microhenries,
+  magnet_flux_milliwebers: Milliwebers,
+  // The two parts of the iron loss, at 1,000 rpm with no current.
+  hysteresis_watts: Watts,
+  eddy_watts: Watts,
+  max_amps: Amps,
+}
+
+pub data Battery { min_volts: Volts, max_amps: Amps }
+
+// The table has a row for each step of speed and a column for each step of torque, both from zero.
+pub data Axes {
+  step_rpm: PositiveRpm,
+  max_rpm: PositiveRpm,
+  step_newton_meters: NewtonMeters,
+  max_newton_meters: NewtonMeters,
+  step_amps: StepAmps,
+}
+  where is_whole_axis(max_rpm, step_rpm), "max_rpm must be 1 to 255 times step_rpm, exactly",
+    is_whole_axis(max_newton_meters.units, step_newton_meters.units),
+    "max_newton_meters must be 1 to 255 times step_newton_meters, exactly"
+
+pub data Design { motor: Motor, battery: Battery, axes: Axes }
+  where 1 <= motor.max_amps.units / axes.step_amps.units <= max_current_steps,
+    "motor.max_amps must be 1 to 32,767 times axes.step_amps"
+
+pub Design is Json
+
+fn is_whole_axis(end: Int, step: Int) -> Bool {
+  step > 0 and end % step == 0 and 1 <= end / step <= max_axis_steps
+}
+
+// A misspelled name is refused, and so is a number that would have to be rounded.
+pub fn parse(source: [u8]) -> Design { json.decode_strict<Design>(source) }
+
+pub fn Axes.speed_count(self) -> Int { @max_rpm / @step_rpm + 1 }
+
+pub fn Axes.request_count(self) -> Int { @max_newton_meters.units / @step_newton_meters.units + 1 }
