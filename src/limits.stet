@@ -1,0 +1,161 @@
+// The motor's steady-state equations in exact integers: what torque a pair of currents makes, and
+// whether it's within the limits. Floats may propose a pair, but only this module decides.
+//
+//     flux_d = magnet flux + Ld * id        vd = R * id - speed * flux_q
+//     flux_q = Lq * iq                      vq = R * iq + speed * flux_d
+//     torque = 3/2 * pole pairs * (flux_d * iq - flux_q * id)
+//
+// Currents are in milliamps, and flux is in picowebers.
+import ./design { Design, Rpm }
+
+// An rpm is pi/30 radians a second. Taking pi as 355/113 makes that 71/678, which is less than one
+// part in ten million too fast, and so errs on the safe side. To avoid dividing, speeds are counted
+// in 678ths of a radian a second, and voltages in 678ths of a picovolt.
+const speed_per_rpm = 71
+const speed_scale = 678
+const nanovolt = 1_000 * speed_scale
+const millivolt = 1_000_000_000 * speed_scale
+
+// Torque is counted in halves of a femtonewton-meter, which absorbs the 3/2.
+pub const millinewton_meter = 2_000_000_000_000
+
+// Currents as the table holds them, in steps of `axes.step_amps`.
+pub type DSteps = Int where -design.max_current_steps <= it <= design.max_current_steps
+pub type QSteps = Int where 0 <= it <= design.max_current_steps
+pub data Pair { d: DSteps, q: QSteps }
+
+pub spec fn spec_torque(design: Design, pair: Pair) -> Int {
+  id = pair.d * design.axes.step_amps.units
+  iq = pair.q * design.axes.step_amps.units
+  flux_d = design.motor.magnet_flux_milliwebers.units * 1_000_000
+    + design.motor.d_inductance_microhenries.units * id
+  flux_q = design.motor.q_inductance_microhenries.units * iq
+  3 * design.motor.pole_pairs * (flux_d * iq - flux_q * id)
+}
+
+// The three limits, in unbounded arithmetic. An inverter can make a phase voltage of the battery's
+// over the square root of 3, and the power that it draws is 3/2 * (vd * id + vq * iq).
+pub spec fn is_within_limits(design: Design, rpm: Int, pair: Pair) -> Bool {
+  id = pair.d * design.axes.step_amps.units
+  iq = pair.q * design.axes.step_amps.units
+  flux_d = design.motor.magnet_flux_milliwebers.units * 1_000_000
+    + design.motor.d_inductance_microhenries.units * id
+  flux_q = design.motor.q_inductance_microhenries.units * iq
+  speed = rpm * design.motor.pole_pairs * speed_per_rpm
+  vd = design.motor.resistance_milliohms.units * nanovolt * id - speed * flux_q
+  vq = design.motor.resistance_milliohms.units * nanovolt * iq + speed * flux_d
+  supply = design.battery.min_volts.units * millivolt
+
+  id * id + iq * iq <= design.motor.max_amps.units * design.motor.max_amps.units
+    and 3 * (vd * vd + vq * vq) <= supply * supply
+    and 3 * (vd * id + vq * iq) <= 2 * supply * design.battery.max_amps.units
+}
+
+fn milliamps(design: Design, steps: DSteps) -> Int { steps * design.axes.step_amps.units }
+
+// The flux along the magnets' axis, which a negative d current weakens.
+pub fn d_flux(design: Design, d: DSteps) -> Int {
+  design.motor.magnet_flux_milliwebers.units * 1_000_000
+    + design.motor.d_inductance_microhenries.units * milliamps(design, d)
+}
+
+// The torque that each step of q current makes, beside this d current.
+pub fn torque_per_step(design: Design, d: DSteps) -> i128 {
+  flux = d_flux(design, d) - design.motor.q_inductance_microhenries.units * milliamps(design, d)
+  i128(3 * design.motor.pole_pairs * design.axes.step_amps.units) * flux
+}
+
+pub fn torque(design: Design, pair: Pair) -> i128 {
+  claim result == spec_torque(design, pair)
+
+  torque_per_step(design, pair.d) * pair.q
+}
+
+// The torque that a column of the table asks for.
+pub fn requested_torque(design: Design, request: Size) -> i128 {
+  i128(request) * design.axes.step_newton_meters.units * millinewton_meter
+}
+
+pub fn permits(design: Design, rpm: Rpm, pair: Pair) -> Bool {
+  claim result == is_within_limits(design, rpm, pair)
+  claim never panics
+
+  id = milliamps(design, pair.d)
+  iq = milliamps(design, pair.q)
+  max_current = design.motor.max_amps.units
+  if id * id + iq * iq > max_current * max_current { return false }
+
+  resistance = i128(design.motor.resistance_milliohms.units * nanovolt)
+  speed = i128(rpm * design.motor.pole_pairs * speed_per_rpm)
+  vd = resistance * id - speed * (design.motor.q_inductance_microhenries.units * iq)
+  vq = resistance * iq + speed * d_flux(design, pair.d)
+  supply = i128(design.battery.min_volts.units * millivolt)
+
+  can_supply(supply, vd, vq)
+    and 3 * (vd * id + vq * iq) <= 2 * supply * design.battery.max_amps.units
+}
+
+fn can_supply(supply: i128, vd: i128, vq: i128) -> Bool {
+  require 0 <= supply <= 1 << 60
+  claim result == (3 * (vd * vd + vq * vq) <= supply * supply)
+  claim never panics
+
+  proof squares_keep_order(vd, supply)
+  proof squares_keep_order(vq, supply)
+
+  // A voltage that's far over the limit may be too large to square.
+  if not (-supply <= vd <= supply and -supply <= vq <= supply) { return false }
+  3 * (vd * vd + vq * vq) <= supply * supply
+}
+
+proof fn squares_keep_order(x: Int, bound: Int) {
+  require bound >= 0
+  claim x * x >= 0
+  claim (-bound <= x <= bound) == (x * x <= bound * bound)
+}
+
+// A pair that doesn't brake is no nearer to any limit at a lower speed. So a controller that's
+// between two rows can use the faster one.
+pub proof fn slower_is_safe(design: Design, rpm: Int, slower: Int, pair: Pair) {
+  require 0 <= slower <= rpm, spec_torque(design, pair) >= 0, is_within_limits(design, rpm, pair)
+  claim is_within_limits(design, slower, pair)
+
+  id = pair.d * design.axes.step_amps.units
+  iq = pair.q * design.axes.step_amps.units
+  flux_d = design.motor.magnet_flux_milliwebers.units * 1_000_000
+    + design.motor.d_inductance_microhenries.units * id
+  flux_q = design.motor.q_inductance_microhenries.units * iq
+  resistance = design.motor.resistance_milliohms.units * nanovolt
+  slow = slower * design.motor.pole_pairs * speed_per_rpm
+  fast = rpm * design.motor.pole_pairs * speed_per_rpm
+  prove 0 <= slow <= fast
+  prove flux_d * iq - flux_q * id >= 0
+  demand_grows_with_speed(resistance, id, iq, flux_d, flux_q, slow, fast)
+}
+
+// Both the squared voltage and the power are polynomials in the speed, with no negative term.
+proof fn demand_grows_with_speed(
+  r: Int,
+  id: Int,
+  iq: Int,
+  flux_d: Int,
+  flux_q: Int,
+  slow: Int,
+  fast: Int,
+) {
+  require r >= 0, 0 <= slow <= fast, flux_d * iq - flux_q * id >= 0
+  claim (r * id - slow * flux_q) * id + (r * iq + slow * flux_d) * iq
+    <= (r * id - fast * flux_q) * id + (r * iq + fast * flux_d) * iq
+  claim (r * id - slow * flux_q) * (r * id - slow * flux_q)
+      + (r * iq + slow * flux_d) * (r * iq + slow * flux_d)
+    <= (r * id - fast * flux_q) * (r * id - fast * flux_q)
+      + (r * iq + fast * flux_d) * (r * iq + fast * flux_d)
+
+  drive = flux_d * iq - flux_q * id
+  mul_monotonic(slow, fast, drive)
+  mul_monotonic(slow * drive, fast * drive, r)
+  product_grows(slow, slow, fast, fast)
+  squares_keep_order(flux_d, 0)
+  squares_keep_order(flux_q, 0)
+  mul_monotonic(slow * slow, fast * fast, flux_d * flux_d + flux_q * flux_q)
+}

@@ -1,0 +1,47 @@
+// The plain version: the textbook equations in SI units and 64-bit floats, one pair at a time. It
+// shares no code with the program.
+import math { pi }
+import ./design { Design }
+
+// What the motor does with one pair of currents at one speed.
+pub data Point {
+  d: Int,
+  q: Int,
+  newton_meters: F64,
+  loss_watts: F64,
+  load: F64,  // the largest share that's used of any limit
+}
+
+pub fn point(design: Design, rpm: Int, d: Int, q: Int) -> Point {
+  motor = design.motor
+  ohms = F64(motor.resistance_milliohms) / 1e3
+  ld = F64(motor.d_inductance_microhenries) / 1e6
+  lq = F64(motor.q_inductance_microhenries) / 1e6
+  magnet = F64(motor.magnet_flux_milliwebers) / 1e3
+  id = F64(d) * F64(design.axes.step_amps)
+  iq = F64(q) * F64(design.axes.step_amps)
+
+  omega = F64(rpm) * 2.0 * pi / 60.0 * F64(motor.pole_pairs)
+  vd = ohms * id - omega * lq * iq
+  vq = ohms * iq + omega * (magnet + ld * id)
+  volts = F64(design.battery.min_volts)
+  current_load = (id * id + iq * iq).sqrt() / F64(motor.max_amps)
+  voltage_load = (vd * vd + vq * vq).sqrt() / (volts / F64(3).sqrt())
+  battery_load = 1.5 * (vd * id + vq * iq) / volts / F64(design.battery.max_amps)
+
+  thousands = F64(rpm) / 1e3
+  flux_share = ((magnet + ld * id).powi(2) + (lq * iq).powi(2)) / magnet.powi(2)
+  idle_iron = F64(motor.hysteresis_watts) * thousands + F64(motor.eddy_watts) * thousands.powi(2)
+  Point {
+    d,
+    q,
+    newton_meters: 1.5 * F64(motor.pole_pairs) * (magnet * iq + (ld - lq) * id * iq),
+    loss_watts: 1.5 * ohms * (id * id + iq * iq) + idle_iron * flux_share,
+    load: max(current_load, max(voltage_load, battery_load)),
+  }
+}
+
+// Floats can't tell which side of a limit a pair is on when it's this close, and the program rounds
+// pi up. So the tests demand nothing of such a pair, and limits.tests has exact cases.
+pub fn Point.is_clearly_permitted(self) -> Bool { @load <= 1.0 - 2e-7 }
+pub fn Point.is_clearly_forbidden(self) -> Bool { @load > 1.0 + 1e-12 }

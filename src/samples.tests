@@ -1,0 +1,107 @@
+// Designs for the tests.
+import random
+import ./design { Axes, Battery, Design, Motor, Quantity }
+
+// Round numbers, for answers that can be worked out by hand. It makes 0.3 Nm for each amp, and its
+// magnets make 2 pi / 300 volts for each rpm.
+pub const round_motor = Motor {
+  pole_pairs: 10,
+  resistance_milliohms: 100,
+  d_inductance_microhenries: 500,
+  q_inductance_microhenries: 500,
+  magnet_flux_milliwebers: 20,
+  hysteresis_watts: 0,
+  eddy_watts: 0,
+  max_amps: 20,
+}
+
+pub const round_axes = Axes {
+  step_rpm: 500,
+  max_rpm: 3_000,
+  step_newton_meters: 3,
+  max_newton_meters: 9,
+  step_amps: 1,
+}
+
+pub const round = Design {
+  motor: round_motor,
+  battery: Battery { min_volts: 36, max_amps: 50 },
+  axes: round_axes,
+}
+
+// Each order of magnitude in the range is as likely as the next, and the ends come up often.
+fn draw(edit rng: random.Rng, low: Int, high: Int) -> Int {
+  share = (rng.float() * 1.2 - 0.1).clamp(0.0, 1.0)
+  (F64(low) * (F64(high) / F64(low)).pow(share)).round().to_int_clamped(low, high)
+}
+
+fn draw_quantity(edit rng: random.Rng, low: Int, high: Int) -> Quantity {
+  Quantity.units(draw(edit rng, low, high))
+}
+
+// A design that a scooter might have, with a grid that's small enough for the plain version. Any of
+// the limits may bind, and either inductance may be the larger.
+pub fn plausible(seed: u64) -> Design {
+  var rng = random.new(seed)
+  step_amps = draw_quantity(edit rng, 1_500, 5_000)
+  step_rpm = draw(edit rng, 100, 500)
+  step_newton_meters = draw_quantity(edit rng, 500, 4_000)
+  Design {
+    motor: Motor {
+      pole_pairs: draw(edit rng, 4, 20),
+      resistance_milliohms: draw_quantity(edit rng, 20_000, 500_000),
+      d_inductance_microhenries: draw_quantity(edit rng, 100_000, 1_500_000),
+      q_inductance_microhenries: draw_quantity(edit rng, 100_000, 1_500_000),
+      magnet_flux_milliwebers: draw_quantity(edit rng, 5_000, 40_000),
+      hysteresis_watts: draw_quantity(edit rng, 1_000, 60_000),
+      eddy_watts: draw_quantity(edit rng, 1_000, 60_000),
+      max_amps: draw_quantity(edit rng, 15_000, 60_000),
+    },
+    battery: Battery {
+      min_volts: draw_quantity(edit rng, 24_000, 72_000),
+      max_amps: draw_quantity(edit rng, 5_000, 60_000),
+    },
+    axes: Axes {
+      step_rpm,
+      max_rpm: step_rpm * 6,
+      step_newton_meters,
+      max_newton_meters: step_newton_meters * 6,
+      step_amps,
+    },
+  }
+}
+
+// A design from anywhere in the accepted ranges, with up to this many steps of current.
+pub fn extreme(seed: u64, max_steps: Int) -> Design {
+  var rng = random.new(seed)
+  step = draw(edit rng, 1, 50_000)
+  step_rpm = draw(edit rng, 1, 15_000)
+  step_newton_meters = draw_quantity(edit rng, 1, 250_000)
+  Design {
+    motor: Motor {
+      pole_pairs: draw(edit rng, 1, 100),
+      resistance_milliohms: draw_quantity(edit rng, 1, 10_000_000),
+      d_inductance_microhenries: draw_quantity(edit rng, 1, 100_000_000),
+      q_inductance_microhenries: draw_quantity(edit rng, 1, 100_000_000),
+      magnet_flux_milliwebers: draw_quantity(edit rng, 1, 1_000_000),
+      hysteresis_watts: draw_quantity(edit rng, 1, 10_000_000) - 0.001,
+      eddy_watts: draw_quantity(edit rng, 1, 10_000_000) - 0.001,
+      max_amps: draw_quantity(edit rng, step, min(step * max_steps, 1_000_000)),
+    },
+    battery: Battery {
+      min_volts: draw_quantity(edit rng, 1, 1_000_000),
+      max_amps: draw_quantity(edit rng, 1, 1_000_000),
+    },
+    axes: Axes {
+      step_rpm,
+      max_rpm: step_rpm * 4,
+      step_newton_meters,
+      max_newton_meters: step_newton_meters * 4,
+      step_amps: Quantity.units(step),
+    },
+  }
+}
+
+pub fn small(seed: u64, is_extreme: Bool) -> Design {
+  if is_extreme { extreme(seed, 40) } else { plausible(seed) }
+}
