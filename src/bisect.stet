@@ -1,0 +1,30 @@
+// Returns the highest number from 0 to `top` that passes, or none. Every number below one that
+// passes has to pass too. It starts at the top, so it's quickest when the answer is near there.
+pub fn highest_passing(top: Int, passes: fn(Int) -> Bool) -> Int? {
+  var failing = top + 1, passing = top, stride = 1
+  while passing >= 0 and not passes(passing) {
+    failing = passing
+    passing = max(passing - stride, -1)
+    stride *= 2
+  }
+
+  while failing - passing > 1 {
+    middle = passing + (failing - passing) / 2
+    if passes(middle) { passing = middle } else { failing = middle }
+  }
+
+  if passing >= 0 { passing } else { none }
+}
+
+test "finds every boundary, and asks only about numbers in range" {
+  for top in -1..40 {
+    for boundary in -1..=top {
+      found = highest_passing(top, n => {
+        expect 0 <= n <= top
+        n <= boundary
+      })
+
+      expect (found else -1) == boundary and (found is none) == (boundary < 0)
+    }
+  }
+}
