@@ -33,6 +33,15 @@ pub fn copper_rate(design: Design) -> F64 {
   1.5 * F64(design.motor.resistance_milliohms) / 1e3 * F64(design.axes.step_amps).powi(2)
 }
 
+// The iron loss for each squared weber. Hysteresis grows with the speed, and eddy loss with its
+// square.
+pub fn iron_rate(design: Design, rpm: Rpm) -> F64 {
+  thousands = F64(rpm) / 1e3
+  idle_watts = F64(design.motor.hysteresis_watts) * thousands
+    + F64(design.motor.eddy_watts) * thousands * thousands
+  idle_watts / (F64(design.motor.magnet_flux_milliwebers) / 1e3).powi(2)
+}
+
 // The flux that a step of q current makes, in webers.
 pub fn q_flux_per_step(design: Design) -> F64 {
   F64(design.motor.q_inductance_microhenries) / 1e6 * F64(design.axes.step_amps)
@@ -46,6 +55,8 @@ pub type Estimator {
   voltage_per_torque: F32,
   power_per_current: F32,
   power_per_torque: F32,
+  loss_per_current: F32,
+  loss_per_flux: F32,
 }
 
 pub fn Estimator.new(design: Design, rpm: Rpm) -> Estimator {
@@ -62,6 +73,8 @@ pub fn Estimator.new(design: Design, rpm: Rpm) -> Estimator {
     voltage_per_torque: F32(2.0 * ohms * shaft_speed / 1.5 / max_voltage_squared),
     power_per_current: F32(copper_rate(design) / max_power),
     power_per_torque: F32(shaft_speed / max_power),
+    loss_per_current: F32(copper_rate(design)),
+    loss_per_flux: F32(iron_rate(design, rpm)),
   }
 }
 
@@ -76,4 +89,10 @@ pub inline fn Estimator.load(self, d: DTerms, q: F32) -> F32 {
     + @voltage_per_torque * torque
   power = @power_per_current * current_squared + @power_per_torque * torque
   if voltage > power { voltage } else { power }
+}
+
+// The copper and iron losses together, in watts.
+pub inline fn Estimator.loss(self, d: DTerms, q: F32) -> F32 {
+  @loss_per_current * (d.steps_squared + q * q)
+    + @loss_per_flux * (d.flux_squared + @q_flux_squared * (q * q))
 }

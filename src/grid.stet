@@ -3,6 +3,7 @@
 // A *line* is the pairs that share a d current, from q = 0 upward. Along a line, torque, voltage,
 // power and loss all rise. So its permitted pairs are the first few, and their number is the line's
 // *height*. Each lane of a vector works on a line of its own.
+import arrays
 import ./bisect
 import ./design { Design, Rpm }
 import ./estimates { DTerms, Estimator }
@@ -12,6 +13,9 @@ const lanes = 16
 
 // A number for each line of a block.
 type Counts = [u16; lanes]
+
+// A q that's above every line.
+const out_of_reach = design.max_current_steps + 1
 
 // The lines that one vector works on. Lanes that are left over have no height.
 type Block {
@@ -102,4 +106,72 @@ simd fn estimate_heights(block: Block, estimator: Estimator) -> (Counts, u32) {
   }
 
   (counts, doubtful)
+}
+
+// A torque, as the lowest q on each line that makes it. That's the same at every speed, and no
+// higher pair on the line can be more efficient.
+pub type Demand { lowest_q: List<Counts> }
+
+pub fn Grid.demand(self, torque: i128) -> Demand {
+  require torque >= 0
+
+  Demand {
+    lowest_q: @blocks.map(block => arrays.map(block.d, d => {
+      lowest_q(torque, limits.torque_per_step(@design, d))
+    })),
+  }
+}
+
+fn lowest_q(torque: i128, per_step: i128) -> u16 {
+  if torque == 0 { return 0 }
+  if per_step * design.max_current_steps < torque { return out_of_reach }
+  u16((torque + per_step - 1) / per_step)
+}
+
+// The part of the grid that's permitted at one speed.
+pub type Region { estimator: Estimator, heights: List<Counts> }
+
+pub fn Grid.region(self, rpm: Rpm) -> Region {
+  Region { estimator: Estimator(@design, rpm), heights: @heights(rpm) }
+}
+
+// Returns none if no pair is permitted.
+pub fn Grid.peak_torque(self, region: Region) -> i128? {
+  var peak: i128? = none
+  for index, block in @blocks {
+    for lane, height in region.heights[index] {
+      if height == 0 { continue }
+      torque = limits.torque(@design, Pair { d: block.d[lane], q: Int(height) - 1 })
+      peak = max(torque, peak else torque)
+    }
+  }
+
+  peak
+}
+
+// Returns the permitted pair that meets the demand with the least loss, or none if none meets it.
+pub simd fn Grid.most_efficient(self, region: Region, demand: Demand) -> Pair? {
+  require region.heights.size == @blocks.size, demand.lowest_q.size == @blocks.size
+
+  var losses = [F32.infinity(); lanes], winners = [u32(0); lanes]
+  for index, block in @blocks {
+    lowest = demand.lowest_q[index]
+    heights = region.heights[index]
+    number = u32(index)
+    for lane in 0..lanes {
+      loss = region.estimator.loss(block.terms(lane), F32(lowest[lane]))
+      is_better = (lowest[lane] < heights[lane]) & (loss < losses[lane])
+      losses[lane] = if is_better { loss } else { losses[lane] }
+      winners[lane] = if is_better { number } else { winners[lane] }
+    }
+  }
+
+  var best = 0
+  for lane in 1..lanes {
+    if (losses[lane], winners[lane]) < (losses[best], winners[best]) { best = lane }
+  }
+
+  if losses[best] == F32.infinity() { return none }
+  index = Int(winners[best])
+  Pair { d: @blocks[index].d[best], q: demand.lowest_q[index][best] }
 }

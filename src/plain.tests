@@ -3,6 +3,9 @@
 import math { pi }
 import ./design { Design }
 
+// How far the program's losses may be above the plain version's.
+pub const tolerance = 1e-5
+
 // What the motor does with one pair of currents at one speed.
 pub data Point {
   d: Int,
@@ -45,3 +48,25 @@ pub fn point(design: Design, rpm: Int, d: Int, q: Int) -> Point {
 // pi up. So the tests demand nothing of such a pair, and limits.tests has exact cases.
 pub fn Point.is_clearly_permitted(self) -> Bool { @load <= 1.0 - 2e-7 }
 pub fn Point.is_clearly_forbidden(self) -> Bool { @load > 1.0 + 1e-12 }
+
+// Visits every pair on the grid.
+pub fn permitted_points(design: Design, rpm: Int) -> List<Point> {
+  reach = design.motor.max_amps.units / design.axes.step_amps.units
+  var points = List<Point>()
+  for d in -reach..=reach {
+    for q in 0..=reach {
+      candidate = point(design, rpm, d, q)
+      if candidate.is_clearly_permitted() and candidate.newton_meters >= 0.0 {
+        points.push(candidate)
+      }
+    }
+  }
+
+  points
+}
+
+// The least loss of the points that clearly make this torque.
+pub fn least_loss(points: [Point], newton_meters: F64) -> F64? {
+  enough = points.filter(point => point.newton_meters >= newton_meters * (1.0 + 1e-9))
+  enough.min_by(point => point.loss_watts)?.loss_watts
+}
