@@ -114,6 +114,10 @@ proof fn squares_keep_order(x: Int, bound: Int) {
   claim (-bound <= x <= bound) == (x * x <= bound * bound)
 }
 
+pub proof fn torque_is_proportional(design: Design, pair: Pair) {
+  claim spec_torque(design, pair) == pair.q * spec_torque(design, Pair { d: pair.d, q: 1 })
+}
+
 // A pair that doesn't brake is no nearer to any limit at a lower speed. So a controller that's
 // between two rows can use the faster one.
 pub proof fn slower_is_safe(design: Design, rpm: Int, slower: Int, pair: Pair) {

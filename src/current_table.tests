@@ -1,0 +1,60 @@
+import ./plain
+import ./samples { round }
+
+fn reached(d: Int, q: Int) -> Entry { Entry { pair: Pair { d, q }, is_unreachable: false } }
+fn marked(d: Int, q: Int) -> Entry { Entry { pair: Pair { d, q }, is_unreachable: true } }
+
+test "a request beyond the motor is marked, and gets the most that the motor has" {
+  rows = build(Grid(round)).rows
+  expect rows[0] == [reached(0, 0), reached(0, 10), reached(0, 20), marked(0, 20)]
+  expect rows[3] == [reached(-14, 0), marked(-17, 8), marked(-17, 8), marked(-17, 8)]
+}
+
+test "the table ends where even the weakest field needs too much voltage" {
+  expect build(Grid(round)).rows.size == 4  // The limit is 1,975 rpm.
+}
+
+test "the check refuses each kind of unsound entry" {
+  expect passes_check(round, 0, 1, reached(0, 10))
+  expect not passes_check(round, 1_500, 1, reached(0, 10))  // too much voltage
+  expect not passes_check(round, 0, 3, reached(0, 30))      // too much current
+  expect not passes_check(round, 0, 1, reached(0, 9))       // short, with no mark
+  expect not passes_check(round, 0, 1, marked(0, 10))       // marked, but not short
+  expect not passes_check(round, 0, 1, reached(0, 11))      // a step too strong
+}
+
+test "the whole table agrees with the plain version" (seed: u64, is_extreme: Bool) {
+  design = samples.small(seed, is_extreme)
+  rows = build(Grid(design)).rows
+  for index in 0..design.axes.speed_count() {
+    rpm = index * design.axes.step_rpm
+    points = plain.permitted_points(design, rpm)
+    row = rows.get(index) else {
+      expect points.is_empty()
+      continue
+    }
+
+    for request, entry in row {
+      wanted = F64(design.axes.step_newton_meters) * F64(request)
+      found = plain.point(design, rpm, entry.pair.d, entry.pair.q)
+      expect not found.is_clearly_forbidden()
+      if entry.is_unreachable {
+        expect plain.least_loss(points, wanted) is none
+        expect points.all(point => point.newton_meters <= found.newton_meters * (1.0 + 1e-9))
+      } else {
+        expect found.newton_meters >= wanted * (1.0 - 1e-9)
+      }
+
+      // Nothing that's as strong as the entry has to be loses less.
+      rivals = points.filter(
+        point => point.newton_meters >= min(wanted * (1.0 + 1e-9), found.newton_meters)
+      )
+      expect rivals.all(point => found.loss_watts <= point.loss_watts * (1.0 + plain.tolerance))
+    }
+  }
+}
+
+test "any design on any grid gives a table that passes the check" (seed: u64) {
+  design = samples.extreme(seed, 32_767)
+  expect build(Grid(design)).rows[0][0] == reached(0, 0)
+}
