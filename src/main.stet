@@ -1,26 +1,65 @@
 import cli
 import io
 import system
-import ./design
+import ./current_table { Table }
+import ./design { Design }
+import ./grid { Grid }
+import ./table_file
 
 // Finds a scooter motor's most efficient currents for every speed and torque.
 data Options {
   design_file: cli.File,  // the motor, the battery and the table's axes, as JSON
+  folder: cli.File,       // where to write the results
 }
 
-Options is cli.Cli { design_file as "DESIGN" }
+Options is cli.Cli { design_file as "DESIGN", folder as "FOLDER" }
 
 // Each case holds the message for the user.
-type Failure = bad_input(Text)
+type Failure = bad_input(Text) | write_failed(Text)
 
-fn read_design(path: Path) -> design.Design {
+fn read_design(path: Path) -> Design {
   source = io.read(path) catch e { fail Failure.bad_input("{e}") }
   design.parse(source) catch e { fail Failure.bad_input("the design is invalid: {e}") }
 }
 
+data Output { name: Text, contents: List<u8> }
+
+fn save_outputs(folder: Path, outputs: [Output], design_file: Path) {
+  io.make_folders(folder)
+
+  // Two runs at once would otherwise leave some files from each.
+  _lock = io.lock("{folder}/")
+  for output in outputs {
+    if io.is_same_file("{folder}/{output.name}", design_file) {
+      fail Failure.bad_input("{output.name} would overwrite the design")
+    }
+  }
+
+  for output in outputs { io.save("{folder}/{output.name}", output.contents) }
+}
+
+fn print_summary(table: Table) {
+  axes = table.design.axes
+  marked = table.rows.sum(row => row.count(entry => entry.is_unreachable))
+  speeds = table.rows.size.with_noun("speed", "speeds")
+  Console.print("{speeds} by {axes.request_count()} torques, with {marked} marked unreachable")
+  if table.rows.size < axes.speed_count() {
+    stop = table.rows.size * axes.step_rpm
+    Console.print(
+      "The table ends at {stop - axes.step_rpm} rpm: at {stop} rpm no currents are within the limits."
+    )
+  }
+}
+
 fn run(options: Options) {
-  axes = read_design(options.design_file.path()).axes
-  Console.print("{axes.speed_count()} speeds by {axes.request_count()} torques")
+  currents = Grid(read_design(options.design_file.path()))
+  table = current_table.build(currents)
+  outputs = [Output { name: "table.bin", contents: table_file.encode(table) }]
+  save_outputs(options.folder.path(), outputs, options.design_file.path()) catch io.Error(e) {
+    fail Failure.write_failed("{e}")
+  }
+
+  print_summary(table)
 }
 
 fn report_error(exit_code: u8, message: Str) -> u8 {
@@ -32,6 +71,7 @@ fn main() -> u8 {
   run(options) catch failure {
     return match failure {
       :bad_input(message) => report_error(2, message)
+      :write_failed(message) => report_error(3, "the results are incomplete: {message}")
     }
   }
 

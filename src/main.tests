@@ -1,22 +1,61 @@
 // These tests run the real main on a simulated machine.
-import server/scenarios { CommandResult, run_command, write_file }
+import json
+import server/scenarios {
+  CommandResult, check_concurrent, read_file, read_file_bytes, run_command, write_file,
+}
+import ./samples
 
 const commuter: Str = embed "../examples/commuter.json"
 
 fn with_tool(scene: fn()) {
-  scenarios.run(main, autostart: false, files: [("commuter.json", commuter)], scene)
+  round = json.encode(samples.round)
+  other = json.encode(samples.plausible(1))
+  scenarios.run(
+    main,
+    autostart: false,
+    files: [("round.json", round), ("other.json", other)],
+    scene,
+  )
 }
 
 fn refusal(message: Str) -> CommandResult {
   CommandResult { exit_code: 2, stderr: "current-tables: {message}\n" }
 }
 
-test "reads a design" with scenarios {
+test "writes the table, and says where it ends" with scenarios {
   with_tool(() => {
-    expect run_command("commuter.json") == CommandResult { stdout: "61 speeds by 45 torques\n" }
-    expect run_command("x.json") == refusal(`"x.json": no such file or folder`)
-    expect run_command("--help").stdout.contains("usage")
+    expect run_command("round.json out") == CommandResult {
+      stdout: """
+        4 speeds by 4 torques, with 7 marked unreachable
+        The table ends at 1500 rpm: at 2000 rpm no currents are within the limits.
+
+        """,
+    }
+
+    expected = table_file.encode(current_table.build(Grid(samples.round)))
+    expect read_file_bytes("out/table.bin") == expected
   })
+}
+
+test "says what's wrong with its files" with scenarios {
+  with_tool(() => {
+    expect run_command("x.json out") == refusal(`"x.json": no such file or folder`)
+    expect run_command("round.json").exit_code == 2
+    expect run_command("--help").stdout.contains("usage")
+    expect run_command("round.json other.json").exit_code == 3
+  })
+}
+
+test "never overwrites the design" with scenarios {
+  with_tool(() => {
+    write_file("table.bin", json.encode(samples.round))
+    expect run_command("table.bin .") == refusal("table.bin would overwrite the design")
+    expect read_file("table.bin") == json.encode(samples.round)
+  })
+}
+
+test "two runs into one folder act as if one ran after the other" with scenarios {
+  with_tool(() => check_concurrent("round.json out", "other.json out"))
 }
 
 // Each mistake is one replacement in a good design.
@@ -36,6 +75,7 @@ test "says what's wrong with a design" with scenarios {
   mistake = each(Mistake.all)
   with_tool(() => {
     write_file("bad.json", commuter.replace(mistake.good, mistake.bad))
-    expect run_command("bad.json") == refusal("the design is invalid: {mistake.message}")
+    expect run_command("bad.json out") == refusal("the design is invalid: {mistake.message}")
+    expect read_file_bytes("out/table.bin") is none
   })
 }

@@ -20,10 +20,10 @@ expect_text() {
 
 commuter="$(dirname "$0")/../examples/commuter.json"
 
-expect_exit 0 "$PROGRAM" "$commuter"
+expect_exit 0 "$PROGRAM" "$commuter" results
 expect_text out '61 speeds by 45 torques'
 
-expect_exit 2 "$PROGRAM" missing
+expect_exit 2 "$PROGRAM" missing results
 expect_text err 'no such file or folder'
 
 expect_exit 0 "$PROGRAM" --help
