@@ -175,3 +175,45 @@ pub simd fn Grid.most_efficient(self, region: Region, demand: Demand) -> Pair? {
   index = Int(winners[best])
   Pair { d: @blocks[index].d[best], q: demand.lowest_q[index][best] }
 }
+
+// Returns whether any permitted pair meets the demand, which is much quicker than finding a region.
+pub fn Grid.can_meet(self, demand: Demand, rpm: Rpm) -> Bool {
+  estimator = Estimator(@design, rpm)
+  var from = 0
+  while @next_candidates(demand, estimator, from) is some((index, candidates)) {
+    for lane in 0..lanes {
+      if (candidates >> lane) & 1 == 0 { continue }
+      pair = Pair { d: @blocks[index].d[lane], q: demand.lowest_q[index][lane] }
+      if limits.permits(@design, rpm, pair) { return true }
+    }
+
+    from = index + 1
+  }
+
+  false
+}
+
+// Finds the next block that may meet the demand, and returns it with a bit for each line that may.
+simd fn Grid.next_candidates(
+  self,
+  demand: Demand,
+  estimator: Estimator,
+  from: Size,
+) -> (Int, u32)? {
+  require demand.lowest_q.size == @blocks.size
+
+  for index in from..@blocks.size {
+    block = @blocks[index]
+    lowest = demand.lowest_q[index]
+    var candidates: u32 = 0
+    for lane in 0..lanes {
+      load = estimator.load(block.terms(lane), F32(lowest[lane]))
+      may_fit = (lowest[lane] < block.full_heights[lane]) & (load <= estimates.surely_beyond)
+      candidates |= if may_fit { u32(1) << lane } else { 0 }
+    }
+
+    if candidates != 0 { return (index, candidates) }
+  }
+
+  none
+}

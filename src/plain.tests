@@ -50,23 +50,22 @@ pub fn Point.is_clearly_permitted(self) -> Bool { @load <= 1.0 - 2e-7 }
 pub fn Point.is_clearly_forbidden(self) -> Bool { @load > 1.0 + 1e-12 }
 
 // Visits every pair on the grid.
-pub fn permitted_points(design: Design, rpm: Int) -> List<Point> {
+pub fn points(design: Design, rpm: Int) -> List<Point> {
   reach = design.motor.max_amps.units / design.axes.step_amps.units
-  var points = List<Point>()
+  var all = List<Point>()
   for d in -reach..=reach {
-    for q in 0..=reach {
-      candidate = point(design, rpm, d, q)
-      if candidate.is_clearly_permitted() and candidate.newton_meters >= 0.0 {
-        points.push(candidate)
-      }
-    }
+    for q in 0..=reach { all.push(point(design, rpm, d, q)) }
   }
 
-  points
+  all
+}
+
+pub fn permitted_points(design: Design, rpm: Int) -> List<Point> {
+  points(design, rpm).filter(point => point.is_clearly_permitted() and point.newton_meters >= 0.0)
 }
 
 // The least loss of the points that clearly make this torque.
-pub fn least_loss(points: [Point], newton_meters: F64) -> F64? {
-  enough = points.filter(point => point.newton_meters >= newton_meters * (1.0 + 1e-9))
+pub fn least_loss(permitted: [Point], newton_meters: F64) -> F64? {
+  enough = permitted.filter(point => point.newton_meters >= newton_meters * (1.0 + 1e-9))
   enough.min_by(point => point.loss_watts)?.loss_watts
 }

@@ -1,0 +1,45 @@
+import ./current_table
+import ./design { Axes, Design }
+import ./plain
+import ./samples { round, round_axes }
+
+test "the curve falls with torque, and ends where the motor can't make it at all" {
+  expect curve(Grid(round)) == [1_975, 1_458, 810, none]
+}
+
+test "the curve stops at max_rpm" {
+  slow = Design { ..round, axes: Axes { ..round_axes, max_rpm: 1_500 } }
+  expect curve(Grid(slow)) == [1_500, 1_458, 810, none]
+}
+
+test "the plain version makes each torque at its top speed, and not 1 rpm faster" (
+  seed: u64,
+  is_extreme: Bool,
+) {
+  design = samples.small(seed, is_extreme)
+  for request, top in curve(Grid(design)) {
+    wanted = F64(design.axes.step_newton_meters) * F64(request)
+    if top is some(rpm) {
+      expect plain.points(design, rpm).any(point => {
+        not point.is_clearly_forbidden() and point.newton_meters >= wanted * (1.0 - 1e-9)
+      })
+    }
+
+    too_fast = (top else -1) + 1
+    if too_fast <= design.axes.max_rpm {
+      expect plain.least_loss(plain.permitted_points(design, too_fast), wanted) is none
+    }
+  }
+}
+
+test "the table's marks are just the entries beyond the curve" (seed: u64, is_extreme: Bool) {
+  design = if is_extreme { samples.extreme(seed, 2_000) } else { samples.plausible(seed) }
+  currents = Grid(design)
+  rows = current_table.build(currents).rows
+  for request, top in curve(currents) {
+    for index in 0..design.axes.speed_count() {
+      is_reached = rows.get(index) is some(row) and not row[request].is_unreachable
+      expect is_reached == (top is some(rpm) and index * design.axes.step_rpm <= rpm)
+    }
+  }
+}
