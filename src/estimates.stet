@@ -19,12 +19,14 @@ pub data DTerms { steps_squared: F32, flux_squared: F32, newton_meters_per_step:
 pub fn DTerms.new(design: Design, d: DSteps) -> DTerms {
   DTerms {
     steps_squared: F32(d * d),
-    flux_squared: F32((F64(limits.d_flux(design, d)) / 1e12).powi(2)),
+    flux_squared: F32(webers(limits.d_flux(design, d)).powi(2)),
     newton_meters_per_step: F32(newton_meters(limits.torque_per_step(design, d))),
   }
 }
 
 pub fn newton_meters(torque: i128) -> F64 { F64(torque) / F64(limits.millinewton_meter) / 1e3 }
+
+pub fn webers(flux: Int) -> F64 { F64(flux) / 1e12 }
 
 pub fn radians_per_second(rpm: Rpm) -> F64 { F64(rpm) * pi / 30.0 }
 

@@ -4,7 +4,9 @@ import system
 import ./current_table { Table }
 import ./design { Design }
 import ./grid { Grid }
+import ./reports
 import ./table_file
+import ./top_speed
 
 // Finds a scooter motor's most efficient currents for every speed and torque.
 data Options {
@@ -54,7 +56,19 @@ fn print_summary(table: Table) {
 fn run(options: Options) {
   currents = Grid(read_design(options.design_file.path()))
   table = current_table.build(currents)
-  outputs = [Output { name: "table.bin", contents: table_file.encode(table) }]
+  curve = top_speed.curve(currents)
+
+  // The controller's file is saved last, so a run that fails doesn't leave it without its reports.
+  outputs = [
+    Output { name: "table.csv", contents: reports.entries(table).into_bytes() },
+    Output { name: "efficiency.csv", contents: reports.efficiency_map(table).into_bytes() },
+    Output {
+      name: "top_speed.csv",
+      contents: reports.top_speeds(table.design.axes, curve).into_bytes(),
+    },
+    Output { name: "table.bin", contents: table_file.encode(table) },
+  ]
+
   save_outputs(options.folder.path(), outputs, options.design_file.path()) catch io.Error(e) {
     fail Failure.write_failed("{e}")
   }

@@ -22,7 +22,7 @@ fn refusal(message: Str) -> CommandResult {
   CommandResult { exit_code: 2, stderr: "current-tables: {message}\n" }
 }
 
-test "writes the table, and says where it ends" with scenarios {
+test "writes each file, and says where the table ends" with scenarios {
   with_tool(() => {
     expect run_command("round.json out") == CommandResult {
       stdout: """
@@ -32,8 +32,12 @@ test "writes the table, and says where it ends" with scenarios {
         """,
     }
 
-    expected = table_file.encode(current_table.build(Grid(samples.round)))
-    expect read_file_bytes("out/table.bin") == expected
+    table = current_table.build(Grid(samples.round))
+    expect read_file_bytes("out/table.bin") == table_file.encode(table)
+    expect read_file("out/table.csv") == reports.entries(table)
+    expect read_file("out/efficiency.csv") == reports.efficiency_map(table)
+    expect read_file("out/top_speed.csv")
+      == "torque_nm,top_rpm,capped_by_max_rpm\n0,1975,0\n3,1458,0\n6,810,0\n9,,0\n"
   })
 }
 

@@ -1,0 +1,60 @@
+import math { pi }
+import ./design { Motor }
+import ./grid { Grid }
+import ./plain
+import ./samples { round, round_axes, round_motor }
+
+test "the entries list each pair with its torque, battery current and losses" {
+  lossy = Design { ..round, motor: Motor { ..round_motor, hysteresis_watts: 0.2, eddy_watts: 0.4 } }
+  csv = entries(current_table.build(Grid(lossy)))
+  lines = csv.lines()
+  expect lines.size == 17
+
+  // 3 Nm at 500 rpm is 157.08 W. The idle iron loss is 0.2 W, and 10 A adds a sixteenth.
+  expect lines[6].starts_with("500,3,0,10,0,3.000,4.780,15.000,0.21")
+  expect lines[8] == "500,9,0,20,1,6.000,10.393,60.000,0.250"
+}
+
+test "the efficiency map leaves out what's unreachable" {
+  expect efficiency_map(current_table.build(Grid(round))) == """
+    rpm,0 Nm,3 Nm,6 Nm,9 Nm
+    0,0.0,0.0,0.0,
+    500,0.0,91.3,84.0,
+    1000,0.0,94.8,,
+    1500,0.0,,,
+
+    """
+}
+
+test "the top speeds say which are only the table's own end" {
+  expect top_speeds(round_axes, [3_000, 1_458, 0, none]) == """
+    torque_nm,top_rpm,capped_by_max_rpm
+    0,3000,1
+    3,1458,0
+    6,0,0
+    9,,0
+
+    """
+}
+
+test "the reported losses and efficiency are the plain version's" (seed: u64, is_extreme: Bool) {
+  design = samples.small(seed, is_extreme)
+  for index, row in current_table.build(Grid(design)).rows {
+    rpm = index * design.axes.step_rpm
+    for entry in row {
+      reported = Performance(design, rpm, entry.pair)
+      point = plain.point(design, rpm, entry.pair.d, entry.pair.q)
+      loss = reported.copper_watts + reported.iron_watts
+      expect (loss - point.loss_watts).abs() <= plain.tolerance * point.loss_watts
+
+      shaft_watts = point.newton_meters * F64(rpm) * pi / 30.0 - reported.iron_watts
+      percent = if shaft_watts > 0.0 {
+        100.0 * shaft_watts / (shaft_watts + point.loss_watts)
+      } else {
+        0.0
+      }
+
+      expect (reported.efficiency_percent() - percent).abs() < 1e-3
+    }
+  }
+}
