@@ -180,7 +180,8 @@ pub simd fn Grid.most_efficient(self, region: Region, demand: Demand) -> Pair? {
 pub fn Grid.can_meet(self, demand: Demand, rpm: Rpm) -> Bool {
   estimator = Estimator(@design, rpm)
   var from = 0
-  while @next_candidates(demand, estimator, from) is some((index, candidates)) {
+  while from < @blocks.size {
+    (index, candidates) = @next_candidates(demand, estimator, from) else break
     for lane in 0..lanes {
       if (candidates >> lane) & 1 == 0 { continue }
       pair = Pair { d: @blocks[index].d[lane], q: demand.lowest_q[index][lane] }
@@ -201,6 +202,7 @@ simd fn Grid.next_candidates(
   from: Size,
 ) -> (Int, u32)? {
   require demand.lowest_q.size == @blocks.size
+  claim if result is some((index, _)) { from <= index < @blocks.size }
 
   for index in from..@blocks.size {
     block = @blocks[index]

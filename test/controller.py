@@ -1,0 +1,88 @@
+#!/usr/bin/env python3
+# Runs the built program, with its real vector instructions, on the example and on the largest
+# design that it accepts. Then reads table.bin as a controller would, and checks it in exact
+# fractions.
+import json
+import math
+import os
+import struct
+import subprocess
+from fractions import Fraction
+from pathlib import Path
+
+HERE = Path(__file__).resolve().parent
+PI = Fraction(314159265358979324, 10**17)  # a hair high
+
+
+class Motor:
+    def __init__(self, design, number):
+        motor, battery = design["motor"], design["battery"]
+        self.number = number
+        self.poles = motor["pole_pairs"]
+        self.ohms = number(motor["resistance_milliohms"]) / 10**3
+        self.ld = number(motor["d_inductance_microhenries"]) / 10**6
+        self.lq = number(motor["q_inductance_microhenries"]) / 10**6
+        self.magnet = number(motor["magnet_flux_milliwebers"]) / 10**3
+        self.iron = number(motor["hysteresis_watts"]), number(motor["eddy_watts"])
+        self.max_amps = number(motor["max_amps"])
+        self.volts = number(battery["min_volts"])
+        self.max_watts = self.volts * number(battery["max_amps"])
+
+    def torque(self, d, q):
+        return 3 * self.poles * (self.magnet + (self.ld - self.lq) * d) * q / 2
+
+    def load(self, rpm, d, q):
+        speed = self.number(PI) * rpm * self.poles / 30
+        vd = self.ohms * d - speed * self.lq * q
+        vq = self.ohms * q + speed * (self.magnet + self.ld * d)
+        return max(
+            (d * d + q * q) / self.max_amps**2,
+            3 * (vd * vd + vq * vq) / self.volts**2,
+            3 * (vd * d + vq * q) / 2 / self.max_watts,
+        )
+
+    def loss(self, rpm, d, q):
+        idle = self.iron[0] * rpm / 1000 + self.iron[1] * rpm * rpm / 1000**2
+        flux_squared = (self.magnet + self.ld * d) ** 2 + (self.lq * q) ** 2
+        return 1.5 * self.ohms * (d * d + q * q) + idle * flux_squared / self.magnet**2
+
+
+# The least loss of any pair that's clearly permitted and clearly makes the torque.
+def least_loss(motor, step, rpm, wanted):
+    reach = int(motor.max_amps / step) + 1
+    least = math.inf
+    for d in (n * step for n in range(-reach, reach + 1)):
+        q = math.ceil(wanted * (1 + 1e-9) / motor.torque(d, step)) * step
+        if motor.load(rpm, d, q) <= 1 - 4e-7:
+            least = min(least, motor.loss(rpm, d, q))
+    return least
+
+
+def check(path, shape):
+    subprocess.run([os.environ["PROGRAM"], path, "results"], check=True)
+    design = json.loads(path.read_text(), parse_float=Fraction)
+    exact, rough = Motor(design, Fraction), Motor(design, float)
+    data = Path("results/table.bin").read_bytes()
+    magic, rows, columns, milliamps, step_rpm, millinewton_meters = struct.unpack_from("<4s4HI", data)
+    assert (magic, (rows, columns), len(data)) == (b"SCT1", shape, 16 + 4 * rows * columns)
+
+    step = Fraction(milliamps, 1000)
+    entries = list(struct.iter_unpack("<hH", data[16:]))
+    for n, (d_steps, word) in enumerate(entries):
+        rpm, wanted = n // columns * step_rpm, Fraction(n % columns * millinewton_meters, 1000)
+        d, q, is_marked = d_steps * step, (word & 0x7FFF) * step, word >= 0x8000
+        assert exact.load(rpm, d, q) <= 1, (rpm, wanted)
+        assert is_marked == (exact.torque(d, q) < wanted), (rpm, wanted)
+
+        # Looking for a better pair is slow here, so it's done for a spread of entries.
+        if n % (len(entries) // 41) == 0:
+            if is_marked:
+                most = float(exact.torque(d, q))
+                assert least_loss(rough, float(step), rpm, most) == math.inf, (rpm, wanted)
+            else:
+                least = least_loss(rough, float(step), rpm, float(wanted))
+                assert rough.loss(rpm, d, q) <= least * (1 + 1e-5), (rpm, wanted)
+
+
+check(HERE.parent / "examples/commuter.json", (61, 45))
+check(HERE / "largest.json", (256, 256))
