@@ -3,7 +3,6 @@
 // A *line* is the pairs that share a d current, from q = 0 upward. Along a line, torque, voltage,
 // power and loss all rise. So its permitted pairs are the first few, and their number is the line's
 // *height*. Each lane of a vector works on a line of its own.
-import arrays
 import ./bisect
 import ./design { Design, Rpm }
 import ./estimates { DTerms, Estimator }
@@ -115,11 +114,14 @@ pub type Demand { lowest_q: List<Counts> }
 pub fn Grid.demand(self, torque: i128) -> Demand {
   require torque >= 0
 
-  Demand {
-    lowest_q: @blocks.map(block => arrays.map(block.d, d => {
-      lowest_q(torque, limits.torque_per_step(@design, d))
-    })),
+  var counts = List<Counts>.filled(@blocks.size, [0; lanes])
+  for index, block in @blocks {
+    for lane, d in block.d {
+      counts[index][lane] = lowest_q(torque, limits.torque_per_step(@design, d))
+    }
   }
+
+  Demand { lowest_q: counts }
 }
 
 fn lowest_q(torque: i128, per_step: i128) -> u16 {
