@@ -58,3 +58,7 @@ test "any design on any grid gives a table that passes the check" (seed: u64) {
   design = samples.extreme(seed, 32_767)
   expect build(Grid(design)).rows[0][0] == reached(0, 0)
 }
+
+test "a row that's over the limit by less than floats can tell is left out" {
+  expect build(Grid(samples.hair_over)).rows.size == 1
+}

@@ -29,6 +29,14 @@ pub const round = Design {
   axes: round_axes,
 }
 
+// At 924 rpm its magnets make 4 parts in ten million more than the battery can, and its d current
+// is too feeble to help.
+pub const hair_over = Design {
+  motor: Motor { ..round_motor, d_inductance_microhenries: 0.001, max_amps: 1 },
+  battery: Battery { min_volts: 33.519, max_amps: 50 },
+  axes: Axes { ..round_axes, step_rpm: 924, max_rpm: 924 },
+}
+
 // Each order of magnitude in the range is as likely as the next, and the ends come up often.
 fn draw(edit rng: random.Rng, low: Int, high: Int) -> Int {
   share = (rng.float() * 1.2 - 0.1).clamp(0.0, 1.0)

@@ -43,3 +43,7 @@ test "the table's marks are just the entries beyond the curve" (seed: u64, is_ex
     }
   }
 }
+
+test "a speed that's over the limit by less than floats can tell is refused" {
+  expect curve(Grid(samples.hair_over))[0] == 923
+}
