@@ -20,3 +20,18 @@
 5. I never get a lurch: no entry brakes, a closed throttle makes no torque, and no entry is a whole
    step of current above my request.
 6. The motor can make each torque at the top speed that's listed for it, and not 1 rpm faster.
+
+## Other rules
+- The q current is never negative. The d current may be positive, where that's the better pair, as
+  it is for a motor whose d inductance is the larger.
+- Of the pairs that give the most torque, a marked entry has the one with the least loss.
+- If two pairs' losses are too close to tell apart, a d current of zero or below wins, and then the
+  one that's nearer to zero.
+- Efficiency is the shaft's power over the battery's. It's 0 at rest, with no torque, and wherever
+  iron loss takes all the power.
+- Top speeds stop at `max_rpm`, and top_speed.csv has a column that says which did.
+- A design with an unknown field, or a number that would have to be rounded, is refused.
+- The output folder is made if it's missing, and the four files in it are replaced, unless one of
+  them is the design. Two runs into one folder take turns.
+- Each file is replaced whole, and table.bin last. A run that fails partway may leave new CSV files
+  beside the old table.bin.

@@ -1,4 +1,89 @@
 # Current tables for scooter motors
 
 A command that finds the most efficient motor currents for every speed and torque, and writes them
-as a compact table for a scooter's controller.
+as a compact table for a scooter's controller. The q current mainly makes torque, and a negative d
+current weakens the magnets' field to allow more speed.
+
+    $ stet build
+    $ tmp/main examples/commuter.json tmp/commuter
+    61 speeds by 45 torques, with 1199 marked unreachable
+
+| It writes | Holding |
+|-|-|
+| table.bin | The integer table, for the controller |
+| table.csv | The same entries, each with its torque, battery current and losses |
+| efficiency.csv | The efficiency map, in percent, by speed and torque. Unreachable cells are empty |
+| top_speed.csv | The highest rpm for each torque, or nothing if the motor can't make it |
+
+It exits with 2 for a bad command line or design, and with 3 if it can't write its results.
+
+## The design
+Start from [examples/commuter.json](examples/commuter.json). Every field is required. Pole pairs and
+rpm are whole numbers, and the rest have up to three decimal places. Currents and flux are peak
+values for one phase.
+
+| Field | Range | Meaning |
+|-|-|-|
+| motor.pole_pairs | 1 to 100 | |
+| motor.resistance_milliohms | up to 10,000 | Of one phase |
+| motor.d_inductance_microhenries, q_inductance_microhenries | up to 100,000 | |
+| motor.magnet_flux_milliwebers | up to 1,000 | |
+| motor.hysteresis_watts, eddy_watts | 0 to 10,000 | Iron loss at 1,000 rpm with no current. Both scale with flux squared, the first with speed and the second with speed squared |
+| motor.max_amps | up to 1,000 | The limit on √(d² + q²) |
+| battery.min_volts | up to 1,000 | The lowest voltage under load. The phase voltage is limited to this over √3, so take off any headroom that the controller needs |
+| battery.max_amps | up to 1,000 | The most that may be drawn at that voltage |
+| axes.step_rpm, max_rpm | up to 60,000 | The rows. The end is 1 to 255 whole steps |
+| axes.step_newton_meters, max_newton_meters | up to 1,000 | The columns, likewise |
+| axes.step_amps | up to 50 | What 1 means in the table. motor.max_amps is 1 to 32,767 times this |
+
+The motor is the usual steady-state model, whose equations are in [src/limits.stet](src/limits.stet).
+It has no saturation, heating or inverter loss.
+
+## table.bin
+All numbers are little-endian.
+
+| Offset | Type | Value |
+|-|-|-|
+| 0 | 4 bytes | `SCT1` |
+| 4 | u16 | Rows |
+| 6 | u16 | Columns |
+| 8 | u16 | A step of current, in mA |
+| 10 | u16 | A step of speed, in rpm |
+| 12 | u32 | A step of torque, in mN·m |
+| 16 + 4 × (row × columns + column) | i16 | The d current, in steps |
+| 2 bytes after that | u16 | The q current, in steps, in bits 0 to 14. Bit 15 marks an unreachable request, which gets the most torque that's permitted |
+
+Between two rows, a controller should use the faster one. The table promises nothing above its last
+row, or for a blend of entries.
+
+## How it searches
+The grid is every pair of integers that the table could hold, so no rounding comes after the limits
+are tested. At each speed, SIMD loops take 16 d currents at a time, find how much q current the
+limits permit, and compare the losses of the pairs that just reach each torque. A pair that's too
+near a limit for floats to tell is settled in exact integers.
+
+The largest design (test/largest.json) has 256 speeds, 256 torques and 1.7 billion pairs at each
+speed. It takes 40 MB, and 0.5 s on four cores with AVX-512, or 0.9 s with AVX2.
+
+## What's proved, checked and tested
+**Checked on every run,** in exact integers, before anything is written. A failure would stop the
+program.
+- Every entry is within the motor's current limit and the battery's current and voltage limits.
+- An entry is marked just when its torque is below the request.
+- No entry brakes, or has a step of q current that its request doesn't need.
+
+**Proved:**
+- No table can be made without passing that check, and the check computes the motor's equations
+  exactly, with pi rounded up to 355/113. Its test of the limits can't overflow.
+- Each entry is also within the limits at every lower rpm, and a request for no torque makes none.
+- The encoded table has the header's numbers and just those entries, laid out as above.
+
+**Only tested,** against a plain version that visits every pair in 64-bit floats, on generated
+motors from across the ranges:
+- The losses are the least possible, within 0.001%.
+- No permitted pair reaches a marked request, or gives more torque than its entry.
+- The top speeds are right to the rpm, and the table ends only where nothing is permitted.
+- The equations are the textbook's, and the reported losses and efficiencies follow them.
+
+Reading the design and saving the files are only tested too. A script reads the built program's
+table.bin, at the largest size, and checks every entry's limits and mark in exact fractions.
