@@ -110,10 +110,5 @@ pub proof fn closed_throttle_coasts(table: Table, index: Int) {
   require 0 <= index < table.rows.size
   claim limits.spec_torque(table.design, table.rows[index][0].pair) == 0
 
-  pair = table.rows[index][0].pair
   prove is_sound(table.design, index * table.design.axes.step_rpm, 0, table.rows[index][0])
-  limits.torque_is_proportional(table.design, pair)
-  if pair.q > 0 {
-    limits.torque_is_proportional(table.design, Pair { d: pair.d, q: pair.q - 1 })
-  }
 }

@@ -100,22 +100,9 @@ fn can_supply(supply: i128, vd: i128, vq: i128) -> Bool {
   claim result == (3 * (vd * vd + vq * vq) <= supply * supply)
   claim never panics
 
-  proof squares_keep_order(vd, supply)
-  proof squares_keep_order(vq, supply)
-
   // A voltage that's far over the limit may be too large to square.
   if not (-supply <= vd <= supply and -supply <= vq <= supply) { return false }
   3 * (vd * vd + vq * vq) <= supply * supply
-}
-
-proof fn squares_keep_order(x: Int, bound: Int) {
-  require bound >= 0
-  claim x * x >= 0
-  claim (-bound <= x <= bound) == (x * x <= bound * bound)
-}
-
-pub proof fn torque_is_proportional(design: Design, pair: Pair) {
-  claim spec_torque(design, pair) == pair.q * spec_torque(design, Pair { d: pair.d, q: 1 })
 }
 
 // A pair that doesn't brake is no nearer to any limit at a lower speed. So a controller that's
@@ -132,8 +119,6 @@ pub proof fn slower_is_safe(design: Design, rpm: Int, slower: Int, pair: Pair) {
   resistance = design.motor.resistance_milliohms.units * nanovolt
   slow = slower * design.motor.pole_pairs * speed_per_rpm
   fast = rpm * design.motor.pole_pairs * speed_per_rpm
-  prove 0 <= slow <= fast
-  prove flux_d * iq - flux_q * id >= 0
   demand_grows_with_speed(resistance, id, iq, flux_d, flux_q, slow, fast)
 }
 
@@ -156,10 +141,5 @@ proof fn demand_grows_with_speed(
       + (r * iq + fast * flux_d) * (r * iq + fast * flux_d)
 
   drive = flux_d * iq - flux_q * id
-  mul_monotonic(slow, fast, drive)
   mul_monotonic(slow * drive, fast * drive, r)
-  product_grows(slow, slow, fast, fast)
-  squares_keep_order(flux_d, 0)
-  squares_keep_order(flux_q, 0)
-  mul_monotonic(slow * slow, fast * fast, flux_d * flux_d + flux_q * flux_q)
 }

@@ -27,7 +27,6 @@ pub fn encode(table: Table) -> List<u8> {
   width = table.design.axes.request_count()
   for n in 0..table.rows.size * width {
     invariant bytes.size == header_size + entry_size * n
-    invariant bytes[..header_size] == header(table)
     invariant every done in 0..n {
       holds_entry(bytes, header_size + entry_size * done, table.rows[done / width][done % width])
     }
