@@ -1,5 +1,7 @@
+import ./design { Axes, Battery, Motor }
+import ./every_line
 import ./plain
-import ./samples { round }
+import ./samples { round, round_axes, round_motor }
 
 fn reached(d: Int, q: Int) -> Entry { Entry { pair: Pair { d, q }, is_unreachable: false } }
 fn marked(d: Int, q: Int) -> Entry { Entry { pair: Pair { d, q }, is_unreachable: true } }
@@ -61,4 +63,42 @@ test "any design on any grid gives a table that passes the check" (seed: u64) {
 
 test "a row that's over the limit by less than floats can tell is left out" {
   expect build(Grid(samples.hair_over)).rows.size == 1
+}
+
+fn expect_same_as_every_line(design: Design) {
+  rows = build(Grid(design)).rows
+  for index in 0..design.axes.speed_count() {
+    rpm = index * design.axes.step_rpm
+    peak = every_line.peak_torque(design, rpm) else {
+      expect rows.size == index
+      return
+    }
+
+    strongest = every_line.most_efficient(design, rpm, peak)
+    for request, entry in rows[index] {
+      wanted = limits.requested_torque(design, request)
+      expect entry.is_unreachable == (wanted > peak)
+      expect entry.pair
+        == if wanted > peak { strongest } else { every_line.most_efficient(design, rpm, wanted) }
+    }
+  }
+}
+
+test "a search of every line chooses the same pairs on a coarse grid" (
+  seed: u64,
+  is_extreme: Bool,
+) {
+  expect_same_as_every_line(samples.small(seed, is_extreme))
+}
+
+test "a search of every line chooses the same pairs on a fine grid" (seed: u64, is_extreme: Bool) {
+  expect_same_as_every_line(samples.large(seed, is_extreme))
+}
+
+test "it chooses the same on the finest grid, where many pairs are a hair from a limit" {
+  expect_same_as_every_line(Design {
+    motor: Motor { ..round_motor, max_amps: 32.767, q_inductance_microhenries: each(500, 800) },
+    battery: Battery { min_volts: 36, max_amps: 12 },
+    axes: Axes { ..round_axes, step_amps: 0.001 },
+  })
 }

@@ -79,6 +79,13 @@ pub fn plausible(seed: u64) -> Design {
   }
 }
 
+// A plausible design on a grid of up to 20,000 steps, as fine as a real table's.
+pub fn fine(seed: u64) -> Design {
+  var rng = random.new(~seed)
+  coarse = plausible(seed)
+  Design { ..coarse, axes: Axes { ..coarse.axes, step_amps: draw_quantity(edit rng, 3, 100) } }
+}
+
 // A design from anywhere in the accepted ranges, with up to this many steps of current.
 pub fn extreme(seed: u64, max_steps: Int) -> Design {
   var rng = random.new(seed)
@@ -112,4 +119,8 @@ pub fn extreme(seed: u64, max_steps: Int) -> Design {
 
 pub fn small(seed: u64, is_extreme: Bool) -> Design {
   if is_extreme { extreme(seed, 40) } else { plausible(seed) }
+}
+
+pub fn large(seed: u64, is_extreme: Bool) -> Design {
+  if is_extreme { extreme(seed, 32_767) } else { fine(seed) }
 }
