@@ -1,9 +1,10 @@
 // The table of currents. The search proposes its entries, and each is checked in exact integers
 // before a Table can hold it.
 import parallel
+import ./band
 import ./design { Design, Rpm }
-import ./grid { Demand, Grid }
-import ./limits { Pair }
+import ./grid { Grid, Region }
+import ./limits { Demand, Pair }
 
 pub data Entry { pair: Pair, is_unreachable: Bool }
 
@@ -61,38 +62,29 @@ fn Table.checked(design: Design, take rows: List<Row>) -> Table {
 
 pub fn build(currents: Grid) -> Table {
   design = currents.design
-  demands = parallel.filled_by(
-    design.axes.request_count(),
-    request => currents.demand(limits.requested_torque(design, request)),
+  demands = limits.requested_demands(design)
+  bands = parallel.filled_by(
+    design.axes.speed_count().ceil_div(band.max_speeds),
+    index => propose_rows(currents, demands, index * band.max_speeds),
   )
 
-  rows = parallel.filled_by(
-    design.axes.speed_count(),
-    index => propose_row(currents, demands, index * design.axes.step_rpm),
-  )
-
-  var kept = List<Row>()
-  for row in take rows { kept.push(row else break) }
-  Table.checked(design, kept)
+  Table.checked(design, bands.flatten())
 }
 
-// Returns none if no pair is permitted at this speed.
-fn propose_row(currents: Grid, demands: [Demand], rpm: Rpm) -> Row? {
-  region = currents.region(rpm)
-  peak = try currents.peak_torque(region)
-  var row = Row()
-  for demand in demands {
-    pair = currents.most_efficient(region, demand) else break
-    row.push(Entry { pair, is_unreachable: false })
+// Returns a band's rows, up to the last speed at which any pair is permitted.
+fn propose_rows(currents: Grid, demands: [Demand], first: Size) -> List<Row> {
+  axes = currents.design.axes
+  var regions = List<Region>()
+  for index in first..min(first + band.max_speeds, axes.speed_count()) {
+    regions.push(currents.region(index * axes.step_rpm) else break)
   }
 
-  if row.size < demands.size {
-    strongest = currents.most_efficient(region, currents.demand(peak))
-      else panic("some pair makes the peak torque")
-    row.grow_to(demands.size, Entry { pair: strongest, is_unreachable: true })
-  }
-
-  row
+  if regions.is_empty() { return [] }
+  band.most_efficient(regions, demands).map(found => {
+    var row = found.reached.map(pair => Entry { pair, is_unreachable: false })
+    row.grow_to(demands.size, Entry { pair: found.strongest, is_unreachable: true })
+    row
+  })
 }
 
 // No entry exceeds a limit at its row's speed, or at any slower one.

@@ -1,223 +1,161 @@
-// The grid of every pair of currents that the table could hold, laid out for vector loops.
+// The grid of every pair of currents that the table could hold, and the peak torque at a speed.
 //
 // A *line* is the pairs that share a d current, from q = 0 upward. Along a line, torque, voltage,
-// power and loss all rise. So its permitted pairs are the first few, and their number is the line's
-// *height*. Each lane of a vector works on a line of its own.
+// power and loss all rise. So for a given torque, only the lowest pair that makes it can win.
+//
+// A search starts at a guess, and goes out on each side until it comes to a *hopeless* line, where
+// even a fractional q that makes just the torque would break a limit, or lose more than the best
+// pair so far. At a fixed torque, the loss and the share of each limit are convex functions of d.
+// They're lower at the best pair than at that line, so they only get worse beyond it.
 import ./bisect
 import ./design { Design, Rpm }
-import ./estimates { DTerms, Estimator }
-import ./limits { DSteps, Pair }
+import ./estimates { Estimator, larger, smaller, surely_beyond, surely_within }
+import ./guesses { Lanes, lanes }
+import ./limits { DSteps, Demand, Pair }
 
-const lanes = 16
-
-// A number for each line of a block.
-type Counts = [u16; lanes]
-
-// A q that's above every line.
-const out_of_reach = design.max_current_steps + 1
-
-// The lines that one vector works on. Lanes that are left over have no height.
-type Block {
-  d: [DSteps; lanes] = [0; lanes],
-  steps_squared: [F32; lanes] = [0.0; lanes],
-  flux_squared: [F32; lanes] = [0.0; lanes],
-  newton_meters_per_step: [F32; lanes] = [0.0; lanes],
-  full_heights: Counts = [0; lanes],  // by the motor's current limit alone
+pub type Grid {
+  pub readonly design: Design,
+  reach: DSteps,  // the largest d current, of either sign, that's permitted at rest
 }
-
-inline fn Block.terms(self, lane: Int) -> DTerms {
-  DTerms {
-    steps_squared: @steps_squared[lane],
-    flux_squared: @flux_squared[lane],
-    newton_meters_per_step: @newton_meters_per_step[lane],
-  }
-}
-
-pub type Grid { pub readonly design: Design, blocks: List<Block> }
 
 pub fn Grid.new(design: Design) -> Grid {
-  reach = design.motor.max_amps.units / design.axes.step_amps.units
-  line_count = 2 * reach + 1
-  var blocks = List.filled(line_count.ceil_div(lanes), Block {})
-  for line in 0..line_count {
-    // The first line wins a tie, so the order is 0, -1, -2 and so on, and then 1, 2 and so on.
-    d = if line <= reach { -line } else { line - reach }
-    terms = DTerms(design, d)
-    lane = line % lanes
-    edit block = blocks[line / lanes]
-    block.d[lane] = d
-    block.steps_squared[lane] = terms.steps_squared
-    block.flux_squared[lane] = terms.flux_squared
-    block.newton_meters_per_step[lane] = terms.newton_meters_per_step
-    block.full_heights[lane] = full_height(design, d)
-  }
-
-  Grid { design, blocks }
-}
-
-fn full_height(design: Design, d: DSteps) -> u16 {
-  // Where q current would brake or do nothing, only the pair without any is of use.
-  if limits.torque_per_step(design, d) <= 0 { return 1 }
-
-  step = design.axes.step_amps.units
-  spare = design.motor.max_amps.units.pow(2) - (d * step).pow(2)
-  u16(spare.isqrt() / step + 1)
-}
-
-// Returns every line's exact height at this speed.
-fn Grid.heights(self, rpm: Rpm) -> List<Counts> {
-  estimator = Estimator(@design, rpm)
-  @blocks.map(block => {
-    var (heights, doubtful) = estimate_heights(block, estimator)
-    while doubtful != 0 {
-      lane = doubtful.trailing_zeros()
-      doubtful &= doubtful - 1
-      top = bisect.highest_passing(Int(heights[lane]) - 1, q => limits.permits(@design, rpm, Pair {
-        d: block.d[lane],
-        q,
-      }))
-
-      heights[lane] = if top is some(q) { u16(q + 1) } else { 0 }
-    }
-
-    heights
-  })
-}
-
-// Finds the heights a bit at a time. None is too low, and the mask has a bit for each that may be
-// too high, because its top pair is too near a limit for floats to tell.
-simd fn estimate_heights(block: Block, estimator: Estimator) -> (Counts, u32) {
-  var heights = [i32(0); lanes], top_loads = [F32(0); lanes]
-  for bit in reverse 0..16 {
-    for lane in 0..lanes {
-      trial = heights[lane] | (i32(1) << bit)
-      load = estimator.load(block.terms(lane), F32(trial) - 1.0)
-      may_fit = (trial <= block.full_heights[lane]) & (load <= estimates.surely_beyond)
-      heights[lane] = if may_fit { trial } else { heights[lane] }
-      top_loads[lane] = if may_fit { load } else { top_loads[lane] }
-    }
-  }
-
-  var counts: Counts = [0; lanes], doubtful: u32 = 0
-  for lane in 0..lanes { counts[lane] = u16.wrap(heights[lane]) }  // Only 16 bits were set.
-  for lane in 0..lanes {
-    doubtful |= if top_loads[lane] >= estimates.surely_within { u32(1) << lane } else { 0 }
-  }
-
-  (counts, doubtful)
-}
-
-// A torque, as the lowest q on each line that makes it. That's the same at every speed, and no
-// higher pair on the line can be more efficient.
-pub type Demand { lowest_q: List<Counts> }
-
-pub fn Grid.demand(self, torque: i128) -> Demand {
-  require torque >= 0
-
-  var counts = List<Counts>.filled(@blocks.size, [0; lanes])
-  for index, block in @blocks {
-    for lane, d in block.d {
-      counts[index][lane] = lowest_q(torque, limits.torque_per_step(@design, d))
-    }
-  }
-
-  Demand { lowest_q: counts }
-}
-
-fn lowest_q(torque: i128, per_step: i128) -> u16 {
-  if torque == 0 { return 0 }
-  if per_step * design.max_current_steps < torque { return out_of_reach }
-  u16((torque + per_step - 1) / per_step)
+  top = design.motor.max_amps.units / design.axes.step_amps.units
+  reach = bisect.highest_passing(top, d => limits.permits(design, 0, Pair { d, q: 0 }))
+  Grid { design, reach: reach else panic("no current at rest is always permitted") }
 }
 
 // The part of the grid that's permitted at one speed.
-pub type Region { estimator: Estimator, heights: List<Counts> }
-
-pub fn Grid.region(self, rpm: Rpm) -> Region {
-  Region { estimator: Estimator(@design, rpm), heights: @heights(rpm) }
+pub type Region {
+  design: Design,
+  rpm: Rpm,
+  pub readonly estimator: Estimator,
+  pub readonly peak: Demand,  // the most that a permitted pair meets
+  pub readonly peak_line: DSteps,
 }
 
 // Returns none if no pair is permitted.
-pub fn Grid.peak_torque(self, region: Region) -> i128? {
-  var peak: i128? = none
-  for index, block in @blocks {
-    for lane, height in region.heights[index] {
-      if height == 0 { continue }
-      torque = limits.torque(@design, Pair { d: block.d[lane], q: Int(height) - 1 })
-      peak = max(torque, peak else torque)
-    }
-  }
-
-  peak
-}
-
-// Returns the permitted pair that meets the demand with the least loss, or none if none meets it.
-pub simd fn Grid.most_efficient(self, region: Region, demand: Demand) -> Pair? {
-  require region.heights.size == @blocks.size, demand.lowest_q.size == @blocks.size
-
-  var losses = [F32.infinity(); lanes], winners = [u32(0); lanes]
-  for index, block in @blocks {
-    lowest = demand.lowest_q[index]
-    heights = region.heights[index]
-    number = u32(index)
-    for lane in 0..lanes {
-      loss = region.estimator.loss(block.terms(lane), F32(lowest[lane]))
-      is_better = (lowest[lane] < heights[lane]) & (loss < losses[lane])
-      losses[lane] = if is_better { loss } else { losses[lane] }
-      winners[lane] = if is_better { number } else { winners[lane] }
-    }
-  }
-
-  var best = 0
-  for lane in 1..lanes {
-    if (losses[lane], winners[lane]) < (losses[best], winners[best]) { best = lane }
-  }
-
-  if losses[best] == F32.infinity() { return none }
-  index = Int(winners[best])
-  Pair { d: @blocks[index].d[best], q: demand.lowest_q[index][best] }
-}
-
-// Returns whether any permitted pair meets the demand, which is much quicker than finding a region.
-pub fn Grid.can_meet(self, demand: Demand, rpm: Rpm) -> Bool {
+pub fn Grid.region(self, rpm: Rpm) -> Region? {
   estimator = Estimator(@design, rpm)
-  var from = 0
-  while from < @blocks.size {
-    (index, candidates) = @next_candidates(demand, estimator, from) else break
-    for lane in 0..lanes {
-      if (candidates >> lane) & 1 == 0 { continue }
-      pair = Pair { d: @blocks[index].d[lane], q: demand.lowest_q[index][lane] }
-      if limits.permits(@design, rpm, pair) { return true }
-    }
+  idle = try @idle_line(estimator, rpm)
+  var region = Region { design: @design, rpm, estimator, peak: 0, peak_line: idle }
 
-    from = index + 1
+  // Only lines whose torque flux is positive make torque.
+  var low = -F64(@reach), high = F64(@reach)
+  slope = estimator.fluxes.torque_flux_per_step
+  if slope > 0.0 {
+    low = max(low, (-estimator.fluxes.magnet / slope).floor() + 1.0)
   }
 
-  false
+  if slope < 0.0 {
+    high = min(high, (-estimator.fluxes.magnet / slope).ceil() - 1.0)
+  }
+
+  guess = guesses.strongest(estimator, F32(low), F32(high))
+  region.find_peak(guess.to_int_clamped(-@reach, @reach))
+  region
 }
 
-// Finds the next block that may meet the demand, and returns it with a bit for each line that may.
-simd fn Grid.next_candidates(
-  self,
-  demand: Demand,
-  estimator: Estimator,
-  from: Size,
-) -> (Int, u32)? {
-  require demand.lowest_q.size == @blocks.size
-  claim if result is some((index, _)) { from <= index < @blocks.size }
-
-  for index in from..@blocks.size {
-    block = @blocks[index]
-    lowest = demand.lowest_q[index]
-    var candidates: u32 = 0
-    for lane in 0..lanes {
-      load = estimator.load(block.terms(lane), F32(lowest[lane]))
-      may_fit = (lowest[lane] < block.full_heights[lane]) & (load <= estimates.surely_beyond)
-      candidates |= if may_fit { u32(1) << lane } else { 0 }
-    }
-
-    if candidates != 0 { return (index, candidates) }
+// Returns a line that's permitted with no q current, if any is.
+fn Grid.idle_line(self, estimator: Estimator, rpm: Rpm) -> DSteps? {
+  // With no torque, only the voltage depends on the speed, and it's a parabola in d.
+  flux_weight = F64(estimator.voltage.flux) * 1e-24 * estimator.fluxes.d_flux_per_step
+  lowest = -flux_weight * estimator.fluxes.magnet
+    / (F64(estimator.voltage.current) + flux_weight * estimator.fluxes.d_flux_per_step)
+  below = lowest.floor().to_int_clamped(-@reach, 0)
+  for d in below..=min(below + 1, 0) {
+    if limits.permits(@design, rpm, Pair { d, q: 0 }) { return d }
   }
 
   none
 }
+
+// A search may step off the grid, so these currents may not fit in a Pair.
+pub fn Region.permits(self, d: Int, q: Int) -> Bool {
+  DSteps.of(d) is some(line)
+    and limits.QSteps.of(q) is some(steps)
+    and limits.permits(@design, @rpm, Pair { d: line, q: steps })
+}
+
+// A demand as floats. It may have more bits than an F64, so it's exactly `high + low`.
+pub data Target { rough: F32, high: F64, low: F64 }
+
+pub inline fn Target.new(demand: Demand) -> Target {
+  Target { rough: F32(demand), high: F64(demand & ~1023), low: F64(demand & 1023) }
+}
+
+// These stand in for a line that makes no torque, and for a q that's far over the current limit.
+const no_flux: F32 = 1e-10
+const out_of_reach: F32 = 65_536.0
+
+// The lowest pair on a line that meets a demand. Its q is exact, and the rest are estimates.
+pub data Candidate { q: F32, load: F32, loss: F32 }
+
+pub inline fn candidate(estimator: Estimator, target: Target, d: F32) -> Candidate {
+  exact_flux = estimator.fluxes.torque_flux(F64(d))
+  flux = larger(F32(exact_flux), no_flux)
+  nearest = smaller(target.rough / flux, out_of_reach).round_half_even()
+
+  // A fused multiply-add doesn't round the product, so this test is exact.
+  falls_short = F64(nearest).mul_add(exact_flux, -target.high) < target.low
+  q = if falls_short { nearest + 1.0 } else { nearest }
+  squares = estimator.squares(d, q)
+  Candidate { q, load: estimator.load(squares, flux * q), loss: estimator.loss.sum(squares) }
+}
+
+pub inline fn is_hopeless(estimator: Estimator, demand: F32, d: F32, best_loss: F32) -> Bool {
+  flux = larger(F32(estimator.fluxes.torque_flux(F64(d))), no_flux)
+  squares = estimator.squares(d, smaller(demand / flux, out_of_reach))
+  (estimator.load(squares, demand) > surely_beyond)
+    | (estimator.loss.sum(squares) > best_loss * surely_beyond)
+}
+
+// Raises the peak to the most that this line meets, given a q that would beat it.
+fn Region.try_line(edit self, d: Int, q: Int) {
+  if not @permits(d, q) { return }
+  top = if @permits(d, q + 1) {
+    bisect.highest_passing(design.max_current_steps, higher => @permits(d, higher)) else q
+  } else {
+    q
+  }
+
+  met = top * limits.torque_flux(@design, d)
+  if met > @peak { (@peak, @peak_line) = (met, d) }
+}
+
+// Each lane takes a line, and looks for a pair that beats the peak so far.
+simd fn Region.find_peak(edit self, guess: DSteps) {
+  estimator = @estimator
+  q = guesses.height(estimator, F32(guess)).to_int_clamped(0, design.max_current_steps)
+  @try_line(guess, max(q - 1, 0))
+
+  // The lines from `low` up to `high` are done.
+  var low = @peak_line - lanes / 2
+  var high = low + lanes, first = low
+  loop {
+    target = Target(@peak + 1)
+    var qs: Lanes = [0.0; lanes], rivals: u32 = 0
+    for lane in 0..lanes {
+      found = candidate(estimator, target, F32(first) + F32(i32(lane)))
+      qs[lane] = found.q
+      rivals |= if found.load <= surely_beyond { u32(1) << lane } else { 0 }
+    }
+
+    while rivals != 0 {
+      lane = rivals.trailing_zeros()
+      rivals &= rivals - 1
+      @try_line(first + lane, whole(qs[lane]))
+    }
+
+    if not is_hopeless(estimator, F32(@peak), F32(low), F32.infinity()) {
+      low -= lanes
+      first = low
+    } else if not is_hopeless(estimator, F32(@peak), F32(high - 1), F32.infinity()) {
+      first = high
+      high += lanes
+    } else {
+      return
+    }
+  }
+}
+
+pub inline fn whole(steps: F32) -> Int { steps.to_int() else panic("a current is a finite number") }

@@ -59,10 +59,21 @@ pub fn d_flux(design: Design, d: DSteps) -> Int {
     + design.motor.d_inductance_microhenries.units * milliamps(design, d)
 }
 
+// The flux that q current acts on to make torque, beside this d current.
+pub fn torque_flux(design: Design, d: DSteps) -> Int {
+  d_flux(design, d) - design.motor.q_inductance_microhenries.units * milliamps(design, d)
+}
+
+// A torque in a unit that suits the motor. A pair meets it if q * torque_flux(d) is at least this.
+pub type Demand = Int where it >= 0
+
+pub fn torque_per_demand(design: Design) -> Int {
+  3 * design.motor.pole_pairs * design.axes.step_amps.units
+}
+
 // The torque that each step of q current makes, beside this d current.
 pub fn torque_per_step(design: Design, d: DSteps) -> i128 {
-  flux = d_flux(design, d) - design.motor.q_inductance_microhenries.units * milliamps(design, d)
-  i128(3 * design.motor.pole_pairs * design.axes.step_amps.units) * flux
+  i128(torque_per_demand(design)) * torque_flux(design, d)
 }
 
 pub fn torque(design: Design, pair: Pair) -> i128 {
@@ -74,6 +85,14 @@ pub fn torque(design: Design, pair: Pair) -> i128 {
 // The torque that a column of the table asks for.
 pub fn requested_torque(design: Design, request: Size) -> i128 {
   i128(request) * design.axes.step_newton_meters.units * millinewton_meter
+}
+
+// The least demand that gives each column its torque.
+pub fn requested_demands(design: Design) -> List<Demand> {
+  List.filled_by(
+    design.axes.request_count(),
+    request => Int(requested_torque(design, request)).ceil_div(torque_per_demand(design)),
+  )
 }
 
 pub fn permits(design: Design, rpm: Rpm, pair: Pair) -> Bool {

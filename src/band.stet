@@ -1,0 +1,235 @@
+// Finds the most efficient pairs for a band of neighboring speeds, with a speed in each lane.
+// grid.stet says why a search can stop where it does.
+import hint
+import ./design
+import ./estimates { Estimator, Weights, larger, smaller, surely_beyond, surely_within }
+import ./grid { Region, Target }
+import ./guesses { Lanes, lanes }
+import ./limits { Demand, Pair }
+
+pub const max_speeds = lanes
+
+// Newton's method usually takes a step or two. After this many, the guess is left as it is.
+const max_newton_steps = 64
+
+// A step this short leaves an error of less than a line.
+const settled: F32 = 32.0
+
+const last_line = F32(design.max_current_steps)
+
+// A bit for each lane.
+type Mask = u32
+
+inline fn mask_where(is_set: fn(Int) -> Bool) -> Mask {
+  var mask: Mask = 0
+  for lane in 0..lanes {
+    mask |= if is_set(lane) { u32(1) << lane } else { 0 }
+  }
+
+  mask
+}
+
+inline fn has_lane(mask: Mask, lane: Int) -> Bool { mask & (u32(1) << lane) != 0 }
+
+// The coefficients that change with the speed. Lanes that are left over repeat the last one.
+type Band {
+  common: Estimator,
+  voltage_per_flux: Lanes = [0.0; lanes],
+  voltage_per_demand: Lanes = [0.0; lanes],
+  power_per_demand: Lanes = [0.0; lanes],
+  loss_per_flux: Lanes = [0.0; lanes],
+  peak_lines: Lanes = [0.0; lanes],
+  peaks: [Demand; lanes] = [0; lanes],
+}
+
+fn Band.new(regions: [Region]) -> Band {
+  var band = Band { common: regions[0].estimator }
+  for lane in 0..lanes {
+    region = regions[min(lane, regions.size - 1)]
+    band.voltage_per_flux[lane] = region.estimator.voltage.flux
+    band.voltage_per_demand[lane] = region.estimator.voltage_per_demand
+    band.power_per_demand[lane] = region.estimator.power_per_demand
+    band.loss_per_flux[lane] = region.estimator.loss.flux
+    band.peak_lines[lane] = F32(region.peak_line)
+    band.peaks[lane] = region.peak
+  }
+
+  band
+}
+
+inline fn Band.estimator(self, lane: Int) -> Estimator {
+  Estimator {
+    ..@common,
+    voltage: Weights { current: @common.voltage.current, flux: @voltage_per_flux[lane] },
+    voltage_per_demand: @voltage_per_demand[lane],
+    power_per_demand: @power_per_demand[lane],
+    loss: Weights { current: @common.loss.current, flux: @loss_per_flux[lane] },
+  }
+}
+
+// Each lane's demand.
+data Targets { rough: Lanes, high: [F64; lanes], low: [F64; lanes] }
+
+inline fn Targets.new(demands: [Demand; lanes]) -> Targets {
+  var targets = Targets { rough: [0.0; lanes], high: [0.0; lanes], low: [0.0; lanes] }
+  for lane in 0..lanes {
+    target = Target(demands[lane])
+    targets.rough[lane] = target.rough
+    targets.high[lane] = target.high
+    targets.low[lane] = target.low
+  }
+
+  targets
+}
+
+inline fn Targets.at(self, lane: Int) -> Target {
+  Target { rough: @rough[lane], high: @high[lane], low: @low[lane] }
+}
+
+// Each lane's best pair so far.
+data Best { loss: Lanes, d: Lanes, q: Lanes }
+
+inline fn Best.new() -> Best {
+  Best { loss: [F32.infinity(); lanes], d: [0.0; lanes], q: [0.0; lanes] }
+}
+
+// The first line wins a tie, in the order 0, -1, -2 and so on, and then 1, 2 and so on.
+inline fn rank(d: F32) -> F32 {
+  if d > 0.0 { d + 65_536.0 } else { -d }
+}
+
+inline fn Best.offer(edit self, lane: Int, loss: F32, d: F32, q: F32) {
+  is_better = (loss < @loss[lane]) | ((loss == @loss[lane]) & (rank(d) < rank(@d[lane])))
+  @loss[lane] = if is_better { loss } else { @loss[lane] }
+  @d[lane] = if is_better { d } else { @d[lane] }
+  @q[lane] = if is_better { q } else { @q[lane] }
+}
+
+inline fn Best.pair(self, lane: Int) -> Pair {
+  Pair { d: grid.whole(@d[lane]), q: grid.whole(@q[lane]) }
+}
+
+// At one speed, the best pair for each demand that can be met, and the best for the peak.
+pub data Found { reached: List<Pair>, strongest: Pair }
+
+// The regions are of one design, and the demands are in rising order.
+pub simd fn most_efficient(regions: [Region], demands: [Demand]) -> List<Found> {
+  require 1 <= regions.size <= max_speeds
+
+  band = Band(regions)
+  in_use = (u32(1) << regions.size) - 1
+  strongest = band.walk(regions, Targets(band.peaks), band.peak_lines, in_use)
+  var found =
+    List.filled_by(regions.size, lane => Found { reached: [], strongest: strongest.pair(lane) })
+
+  // Each demand's guesses start from the last one's.
+  var free: Lanes = [0.0; lanes], starts: Lanes = [0.0; lanes]
+  for demand in demands {
+    reachable = in_use & mask_where(lane => demand <= band.peaks[lane])
+    if reachable == 0 { break }
+
+    band.guess(F32(demand), reachable, edit free, edit starts)
+    best = band.walk(regions, Targets([demand; lanes]), starts, reachable)
+    for lane, edit row in found {
+      if has_lane(reachable, lane) { row.reached.push(best.pair(lane)) }
+    }
+  }
+
+  found
+}
+
+// Moves `free` to the least loss with no limits, and `starts` to the least within them.
+inline fn Band.guess(self, demand: F32, wanted: Mask, edit free: Lanes, edit starts: Lanes) {
+  was_limited = mask_where(lane => starts[lane] != free[lane])
+  for _ in 0..max_newton_steps {
+    before = free
+    for lane in 0..lanes {
+      step = guesses.step_to_least_loss(@estimator(lane), demand, free[lane])
+      free[lane] = between(free[lane] - step, -last_line, last_line)
+    }
+
+    if wanted & mask_where(lane => (free[lane] - before[lane]).abs() > settled) == 0 { break }
+  }
+
+  // The peak's line meets the demand, so the nearest line that does is on the way there.
+  for lane in 0..lanes {
+    start = if has_lane(was_limited, lane) { starts[lane] } else { free[lane] }
+    starts[lane] = between(start, free[lane], @peak_lines[lane])
+  }
+
+  for _ in 0..max_newton_steps {
+    before = starts
+    for lane in 0..lanes {
+      step = guesses.step_to_limits(@estimator(lane), demand, starts[lane])
+      starts[lane] = between(starts[lane] - step, free[lane], @peak_lines[lane])
+    }
+
+    if wanted & mask_where(lane => (starts[lane] - before[lane]).abs() > settled) == 0 { break }
+  }
+}
+
+// The result is a number as long as `end` is.
+inline fn between(d: F32, start: F32, end: F32) -> F32 {
+  smaller(larger(d, smaller(start, end)), larger(start, end))
+}
+
+// Searches a line at a time from each wanted lane's start. It first goes toward the peak's line, so
+// that it's sure to find a permitted pair, and then the other way.
+simd fn Band.walk(self, regions: [Region], targets: Targets, starts: Lanes, wanted: Mask) -> Best {
+  var best = Best(), firsts = copy starts, steps: Lanes = [1.0; lanes]
+  for lane in 0..lanes {
+    firsts[lane] = starts[lane].round_half_even()
+    steps[lane] = if firsts[lane] > @peak_lines[lane] { -1.0 } else { 1.0 }
+  }
+
+  for _ in 0..2 {
+    var lines = copy firsts, searching = wanted
+    while searching != 0 {
+      var qs: Lanes = [0.0; lanes], loads = copy qs, losses = copy qs
+      for lane in 0..lanes {
+        found = grid.candidate(@estimator(lane), targets.at(lane), lines[lane])
+        (qs[lane], loads[lane], losses[lane]) = (found.q, found.load, found.loss)
+      }
+
+      var permitted = searching & mask_where(lane => loads[lane] <= surely_beyond)
+      doubtful = permitted & mask_where(lane => loads[lane] >= surely_within)
+      if doubtful != 0 {
+        hint.cold_path()
+        permitted &= ~refused(regions, lines, qs, doubtful)
+      }
+
+      for lane in 0..lanes {
+        loss = if has_lane(permitted, lane) { losses[lane] } else { F32.infinity() }
+        best.offer(lane, loss, lines[lane], qs[lane])
+      }
+
+      searching &= ~mask_where(
+        lane => (best.loss[lane] < F32.infinity())
+          & grid.is_hopeless(@estimator(lane), targets.rough[lane], lines[lane], best.loss[lane])
+      )
+      for lane in 0..lanes { lines[lane] += steps[lane] }
+    }
+
+    for lane in 0..lanes {
+      steps[lane] = -steps[lane]
+      firsts[lane] += steps[lane]
+    }
+  }
+
+  best
+}
+
+// Settles the pairs that are too near a limit for floats to tell.
+fn refused(regions: [Region], lines: Lanes, qs: Lanes, doubtful: Mask) -> Mask {
+  hint.no_inline()
+  var mask: Mask = 0, left = doubtful
+  while left != 0 {
+    lane = left.trailing_zeros()
+    left &= left - 1
+    if not regions[lane].permits(grid.whole(lines[lane]), grid.whole(qs[lane])) {
+      mask |= u32(1) << lane
+    }
+  }
+
+  mask
+}
