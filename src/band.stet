@@ -17,6 +17,12 @@ const settled: F32 = 32.0
 
 const last_line = F32(design.max_current_steps)
 
+// Rounding q up wastes a little, so the winner is often this many lines from the guess.
+const usual_reach: F32 = 16.0
+
+// Lanes whose guesses are further apart than this are quicker to search separately.
+const max_spread: F32 = 2_000.0
+
 // A bit for each lane.
 type Mask = u32
 
@@ -118,7 +124,8 @@ pub simd fn most_efficient(regions: [Region], demands: [Demand]) -> List<Found> 
 
   band = Band(regions)
   in_use = (u32(1) << regions.size) - 1
-  strongest = band.walk(regions, Targets(band.peaks), band.peak_lines, in_use)
+  var strongest = Best()
+  band.walk(regions, Targets(band.peaks), band.peak_lines, in_use, edit strongest)
   var found =
     List.filled_by(regions.size, lane => Found { reached: [], strongest: strongest.pair(lane) })
 
@@ -129,7 +136,13 @@ pub simd fn most_efficient(regions: [Region], demands: [Demand]) -> List<Found> 
     if reachable == 0 { break }
 
     band.guess(F32(demand), reachable, edit free, edit starts)
-    best = band.walk(regions, Targets([demand; lanes]), starts, reachable)
+    var best = Best()
+    unlimited = reachable & mask_where(lane => starts[lane] == free[lane])
+    left = reachable & ~band.scan(Target(demand), free, unlimited, edit best)
+    if left != 0 {
+      band.walk(regions, Targets([demand; lanes]), starts, left, edit best)
+    }
+
     for lane, edit row in found {
       if has_lane(reachable, lane) { row.reached.push(best.pair(lane)) }
     }
@@ -173,10 +186,92 @@ inline fn between(d: F32, start: F32, end: F32) -> F32 {
   smaller(larger(d, smaller(start, end)), larger(start, end))
 }
 
+// Searches as if there were no limits. The wanted lanes' guesses are usually close together, so
+// they share one stretch of lines, and each line's pair is only worked out once. Returns the lanes
+// whose winner is surely permitted after all, and leaves the others with no best pair.
+simd fn Band.scan(self, target: Target, starts: Lanes, wanted: Mask, edit best: Best) -> Mask {
+  if wanted == 0 { return 0 }
+  one_end = starts[wanted.trailing_zeros()]
+  other_end = starts[wanted.bit_width() - 1]
+  if (one_end - other_end).abs() > max_spread { return 0 }
+
+  // The blocks from `low` to `high` are done.
+  var low = block_of(smaller(one_end, other_end) - usual_reach)
+  var high = block_of(larger(one_end, other_end) + usual_reach)
+  var found = Best(), from = low, to = high
+  loop {
+    var block = from
+    while block <= to {
+      @scan_block(target, block, edit found)
+      block += F32(lanes)
+    }
+
+    if wanted & ~@hopeless(target, low - F32(lanes - 1), found) != 0 {
+      low -= F32(lanes)
+      (from, to) = (low, low)
+    } else if wanted & ~@hopeless(target, high, found) != 0 {
+      high += F32(lanes)
+      (from, to) = (high, high)
+    } else {
+      break
+    }
+  }
+
+  var loads: Lanes = [0.0; lanes]
+  for lane in 0..lanes {
+    winner = grid.candidate(@estimator(lane), target, found.d[lane])
+    (found.q[lane], loads[lane]) = (winner.q, winner.load)
+  }
+
+  solved = wanted & mask_where(lane => loads[lane] < surely_within)
+  for lane in 0..lanes {
+    found.loss[lane] = if has_lane(solved, lane) { found.loss[lane] } else { F32.infinity() }
+  }
+
+  best = found
+  solved
+}
+
+// A block is as many lines as there are lanes, and is named by its highest. None has both signs.
+inline fn block_of(d: F32) -> F32 { (d / F32(lanes)).ceil() * F32(lanes) }
+
+inline fn Band.scan_block(self, target: Target, block: F32, edit best: Best) {
+  // The lines are in order of rank, so that the first of them wins a tie.
+  (first, step) = if block > 0.0 { (block - F32(lanes - 1), F32(1)) } else { (block, F32(-1)) }
+  var lines: Lanes = [0.0; lanes], copper = copy lines, fluxes = copy lines
+  for k in 0..lanes {
+    lines[k] = first + step * F32(i32(k))
+    squares = @common.squares(lines[k], grid.lowest_q(@common.fluxes, target, lines[k]))
+    (copper[k], fluxes[k]) = (@common.loss.current * squares.current, squares.flux)
+  }
+
+  var least: Lanes = [F32.infinity(); lanes], winners = copy lines
+  for k in 0..lanes {
+    for lane in 0..lanes {
+      loss = copper[k] + @loss_per_flux[lane] * fluxes[k]
+      winners[lane] = if loss < least[lane] { lines[k] } else { winners[lane] }
+      least[lane] = smaller(loss, least[lane])
+    }
+  }
+
+  for lane in 0..lanes { best.offer(lane, least[lane], winners[lane], 0.0) }
+}
+
+inline fn Band.hopeless(self, target: Target, d: F32, best: Best) -> Mask {
+  mask_where(lane => grid.is_hopeless(@estimator(lane), target.rough, d, best.loss[lane]))
+}
+
 // Searches a line at a time from each wanted lane's start. It first goes toward the peak's line, so
 // that it's sure to find a permitted pair, and then the other way.
-simd fn Band.walk(self, regions: [Region], targets: Targets, starts: Lanes, wanted: Mask) -> Best {
-  var best = Best(), firsts = copy starts, steps: Lanes = [1.0; lanes]
+simd fn Band.walk(
+  self,
+  regions: [Region],
+  targets: Targets,
+  starts: Lanes,
+  wanted: Mask,
+  edit best: Best,
+) {
+  var firsts = copy starts, steps: Lanes = [1.0; lanes]
   for lane in 0..lanes {
     firsts[lane] = starts[lane].round_half_even()
     steps[lane] = if firsts[lane] > @peak_lines[lane] { -1.0 } else { 1.0 }
@@ -215,8 +310,6 @@ simd fn Band.walk(self, regions: [Region], targets: Targets, starts: Lanes, want
       firsts[lane] += steps[lane]
     }
   }
-
-  best
 }
 
 // Settles the pairs that are too near a limit for floats to tell.

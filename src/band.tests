@@ -50,6 +50,7 @@ test "a poor guess finds the same pair" (seed: u64, is_extreme: Bool, guess: lim
   regions = [Grid(design).region(design.axes.step_rpm) else return]
   demand = regions[0].peak / 2
   start = F32(guess % 2_000)
-  best = Band(regions).walk(regions, Targets([demand; lanes]), [start; lanes], 1)
+  var best = Best()
+  Band(regions).walk(regions, Targets([demand; lanes]), [start; lanes], 1, edit best)
   expect [best.pair(0)] == most_efficient(regions, [demand])[0].reached
 }

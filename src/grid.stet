@@ -9,7 +9,7 @@
 // They're lower at the best pair than at that line, so they only get worse beyond it.
 import ./bisect
 import ./design { Design, Rpm }
-import ./estimates { Estimator, larger, smaller, surely_beyond, surely_within }
+import ./estimates { Estimator, Fluxes, larger, smaller, surely_beyond, surely_within }
 import ./guesses { Lanes, lanes }
 import ./limits { DSteps, Demand, Pair }
 
@@ -87,23 +87,31 @@ pub inline fn Target.new(demand: Demand) -> Target {
 const no_flux: F32 = 1e-10
 const out_of_reach: F32 = 65_536.0
 
-// The lowest pair on a line that meets a demand. Its q is exact, and the rest are estimates.
+inline fn positive_flux(fluxes: Fluxes, d: F32) -> F32 {
+  larger(F32(fluxes.torque_flux(F64(d))), no_flux)
+}
+
+// The lowest q on a line that meets a demand, exactly.
+pub inline fn lowest_q(fluxes: Fluxes, target: Target, d: F32) -> F32 {
+  nearest = smaller(target.rough / positive_flux(fluxes, d), out_of_reach).round_half_even()
+
+  // A fused multiply-add doesn't round the product, so this test is exact.
+  falls_short = F64(nearest).mul_add(fluxes.torque_flux(F64(d)), -target.high) < target.low
+  if falls_short { nearest + 1.0 } else { nearest }
+}
+
+// The lowest pair on a line that meets a demand. Its load and its loss are estimates.
 pub data Candidate { q: F32, load: F32, loss: F32 }
 
 pub inline fn candidate(estimator: Estimator, target: Target, d: F32) -> Candidate {
-  exact_flux = estimator.fluxes.torque_flux(F64(d))
-  flux = larger(F32(exact_flux), no_flux)
-  nearest = smaller(target.rough / flux, out_of_reach).round_half_even()
-
-  // A fused multiply-add doesn't round the product, so this test is exact.
-  falls_short = F64(nearest).mul_add(exact_flux, -target.high) < target.low
-  q = if falls_short { nearest + 1.0 } else { nearest }
+  q = lowest_q(estimator.fluxes, target, d)
   squares = estimator.squares(d, q)
-  Candidate { q, load: estimator.load(squares, flux * q), loss: estimator.loss.sum(squares) }
+  met = positive_flux(estimator.fluxes, d) * q
+  Candidate { q, load: estimator.load(squares, met), loss: estimator.loss.sum(squares) }
 }
 
 pub inline fn is_hopeless(estimator: Estimator, demand: F32, d: F32, best_loss: F32) -> Bool {
-  flux = larger(F32(estimator.fluxes.torque_flux(F64(d))), no_flux)
+  flux = positive_flux(estimator.fluxes, d)
   squares = estimator.squares(d, smaller(demand / flux, out_of_reach))
   (estimator.load(squares, demand) > surely_beyond)
     | (estimator.loss.sum(squares) > best_loss * surely_beyond)
