@@ -5,7 +5,7 @@ import ./design
 import ./estimates { Estimator, Weights, larger, smaller, surely_beyond, surely_within }
 import ./grid { Region, Target }
 import ./guesses { Lanes, lanes }
-import ./limits { Demand, Pair }
+import ./limits { Demand, PackedPair }
 
 pub const max_speeds = lanes
 
@@ -111,27 +111,29 @@ inline fn Best.offer(edit self, lane: Int, loss: F32, d: F32, q: F32) {
   @q[lane] = if is_better { q } else { @q[lane] }
 }
 
-inline fn Best.pair(self, lane: Int) -> Pair {
-  Pair { d: grid.whole(@d[lane]), q: grid.whole(@q[lane]) }
+inline fn Best.pair(self, lane: Int) -> PackedPair {
+  PackedPair { d: i16(grid.whole(@d[lane])), q: i16(grid.whole(@q[lane])) }
 }
 
 // At one speed, the best pair for each demand that can be met, and the best for the peak.
-pub data Found { reached: List<Pair>, strongest: Pair }
+pub data Row { reached: List<PackedPair>, strongest: PackedPair }
 
 // The regions are of one design, and the demands are in rising order.
-pub simd fn most_efficient(regions: [Region], demands: [Demand]) -> List<Found> {
+pub simd fn most_efficient(regions: [Region], demands: [Demand]) -> List<Row> {
   require 1 <= regions.size <= max_speeds
 
   band = Band(regions)
   in_use = (u32(1) << regions.size) - 1
   var strongest = Best()
   band.walk(regions, Targets(band.peaks), band.peak_lines, in_use, edit strongest)
-  var found =
-    List.filled_by(regions.size, lane => Found { reached: [], strongest: strongest.pair(lane) })
+  var rows = List.filled_by(regions.size, lane => {
+    met = demands.partition_point(demand => demand <= regions[lane].peak)
+    Row { reached: List.filled(met, PackedPair { d: 0, q: 0 }), strongest: strongest.pair(lane) }
+  })
 
   // Each demand's guesses start from the last one's.
   var free: Lanes = [0.0; lanes], starts: Lanes = [0.0; lanes]
-  for demand in demands {
+  for request, demand in demands {
     reachable = in_use & mask_where(lane => demand <= band.peaks[lane])
     if reachable == 0 { break }
 
@@ -143,12 +145,12 @@ pub simd fn most_efficient(regions: [Region], demands: [Demand]) -> List<Found> 
       band.walk(regions, Targets([demand; lanes]), starts, left, edit best)
     }
 
-    for lane, edit row in found {
-      if has_lane(reachable, lane) { row.reached.push(best.pair(lane)) }
+    for lane, edit row in rows {
+      if request < row.reached.size { row.reached[request] = best.pair(lane) }
     }
   }
 
-  found
+  rows
 }
 
 // Moves `free` to the least loss with no limits, and `starts` to the least within them.

@@ -1,5 +1,6 @@
 import ./design { Design, Motor, Rpm }
 import ./grid { Grid }
+import ./limits { Pair }
 import ./plain
 import ./samples { round, round_motor }
 
@@ -7,7 +8,7 @@ fn best_pair(design: Design, rpm: Rpm, millinewton_meters: Int) -> Pair? {
   region = try Grid(design).region(rpm)
   torque = millinewton_meters * limits.millinewton_meter
   demand = torque.ceil_div(limits.torque_per_demand(design))
-  most_efficient([region], [demand])[0].reached.first()
+  most_efficient([region], [demand])[0].reached.first()?.unpacked()
 }
 
 test "with equal inductances, the field is weakened only when the voltage demands it" {

@@ -1,24 +1,32 @@
 // The table of currents. The search proposes its entries, and each is checked in exact integers
 // before a Table can hold it.
 import parallel
-import ./band
+import ./band { Row }
 import ./design { Design, Rpm }
 import ./grid { Grid, Region }
 import ./limits { Demand, Pair }
 
 pub data Entry { pair: Pair, is_unreachable: Bool }
 
-// An entry for each torque request, at one speed.
-pub type Row = List<Entry>
+// Every request beyond those that a row reaches gets its strongest pair.
+pub inline fn entry_of(row: Row, request: Size) -> Entry {
+  if request < row.reached.size {
+    Entry { pair: row.reached[request].unpacked(), is_unreachable: false }
+  } else {
+    Entry { pair: row.strongest.unpacked(), is_unreachable: true }
+  }
+}
 
 // A row for each speed, up to the last one at which any pair is permitted.
 pub type Table { pub readonly design: Design, pub readonly rows: List<Row> }
   claim 1 <= @rows.size <= 256
   claim every index, row in @rows { is_sound_row(@design, index * @design.axes.step_rpm, row) }
 
-pub spec fn is_sound_row(design: Design, rpm: Int, row: [Entry]) -> Bool {
-  row.size == design.axes.request_count()
-    and every request, entry in row { is_sound(design, rpm, request, entry) }
+pub spec fn is_sound_row(design: Design, rpm: Int, row: Row) -> Bool {
+  row.reached.size <= design.axes.request_count()
+    and every request in 0..design.axes.request_count() {
+      is_sound(design, rpm, request, entry_of(row, request))
+    }
 }
 
 // An entry is within the limits and doesn't brake, and it's marked just if it falls short. It has
@@ -33,7 +41,7 @@ pub spec fn is_sound(design: Design, rpm: Int, request: Int, entry: Entry) -> Bo
       or limits.spec_torque(design, Pair { d: entry.pair.d, q: entry.pair.q - 1 }) < wanted)
 }
 
-fn passes_check(design: Design, rpm: Rpm, request: Size, entry: Entry) -> Bool {
+inline fn passes_check(design: Design, rpm: Rpm, request: Size, entry: Entry) -> Bool {
   claim result == is_sound(design, rpm, request, entry)
 
   pair = entry.pair
@@ -45,20 +53,33 @@ fn passes_check(design: Design, rpm: Rpm, request: Size, entry: Entry) -> Bool {
     and (pair.q == 0 or limits.torque(design, Pair { d: pair.d, q: pair.q - 1 }) < wanted)
 }
 
+fn row_passes_check(design: Design, rpm: Rpm, row: Row) -> Bool {
+  claim if result { is_sound_row(design, rpm, row) }
+
+  count = design.axes.request_count()
+  if row.reached.size > count { return false }
+
+  // If the strongest pair falls short of one request, it falls short of the rest.
+  for request in 0..min(row.reached.size + 1, count) {
+    if not passes_check(design, rpm, request, entry_of(row, request)) { return false }
+  }
+
+  true
+}
+
 fn Table.checked(design: Design, take rows: List<Row>) -> Table {
   require 1 <= rows.size <= 256
 
-  for index, row in rows {
-    if row.size != design.axes.request_count() { panic("the search left a row unfinished") }
-    for request, entry in row {
-      if not passes_check(design, index * design.axes.step_rpm, request, entry) {
-        panic("the search proposed an unsound entry")
-      }
-    }
-  }
+  passes = parallel.filled_by(
+    rows.size,
+    index => row_passes_check(design, index * design.axes.step_rpm, rows[index]),
+  )
 
+  if passes.has(false) { panic("the search proposed an unsound entry") }
   Table { design, rows }
 }
+
+pub fn Table.entry(self, index: Size, request: Size) -> Entry { entry_of(@rows[index], request) }
 
 pub fn build(currents: Grid) -> Table {
   design = currents.design
@@ -68,7 +89,9 @@ pub fn build(currents: Grid) -> Table {
     index => propose_rows(currents, demands, index * band.max_speeds),
   )
 
-  Table.checked(design, bands.flatten())
+  var rows = List<Row>()
+  for more in take bands { rows.append(more) }
+  Table.checked(design, rows)
 }
 
 // Returns a band's rows, up to the last speed at which any pair is permitted.
@@ -80,27 +103,23 @@ fn propose_rows(currents: Grid, demands: [Demand], first: Size) -> List<Row> {
   }
 
   if regions.is_empty() { return [] }
-  band.most_efficient(regions, demands).map(found => {
-    var row = found.reached.map(pair => Entry { pair, is_unreachable: false })
-    row.grow_to(demands.size, Entry { pair: found.strongest, is_unreachable: true })
-    row
-  })
+  band.most_efficient(regions, demands)
 }
 
 // No entry exceeds a limit at its row's speed, or at any slower one.
 pub proof fn is_safe_up_to_its_speed(table: Table, index: Int, request: Int, rpm: Int) {
-  require 0 <= index < table.rows.size, 0 <= request < table.rows[index].size
+  require 0 <= index < table.rows.size, 0 <= request < table.design.axes.request_count()
   require 0 <= rpm <= index * table.design.axes.step_rpm
-  claim limits.is_within_limits(table.design, rpm, table.rows[index][request].pair)
+  claim limits.is_within_limits(table.design, rpm, table.entry(index, request).pair)
 
   row_rpm = index * table.design.axes.step_rpm
-  limits.slower_is_safe(table.design, row_rpm, rpm, table.rows[index][request].pair)
+  limits.slower_is_safe(table.design, row_rpm, rpm, table.entry(index, request).pair)
 }
 
 // A closed throttle never drives or brakes the scooter.
 pub proof fn closed_throttle_coasts(table: Table, index: Int) {
   require 0 <= index < table.rows.size
-  claim limits.spec_torque(table.design, table.rows[index][0].pair) == 0
+  claim limits.spec_torque(table.design, table.entry(index, 0).pair) == 0
 
-  prove is_sound(table.design, index * table.design.axes.step_rpm, 0, table.rows[index][0])
+  prove is_sound(table.design, index * table.design.axes.step_rpm, 0, table.entry(index, 0))
 }

@@ -1,5 +1,7 @@
+import ./built
 import ./design { Axes, Battery, Motor }
 import ./every_line
+import ./limits { PackedPair }
 import ./plain
 import ./samples { round, round_axes, round_motor }
 
@@ -7,13 +9,13 @@ fn reached(d: Int, q: Int) -> Entry { Entry { pair: Pair { d, q }, is_unreachabl
 fn marked(d: Int, q: Int) -> Entry { Entry { pair: Pair { d, q }, is_unreachable: true } }
 
 test "a request beyond the motor is marked, and gets the most that the motor has" {
-  rows = build(Grid(round)).rows
+  rows = built.entries(round)
   expect rows[0] == [reached(0, 0), reached(0, 10), reached(0, 20), marked(0, 20)]
   expect rows[3] == [reached(-14, 0), marked(-17, 8), marked(-17, 8), marked(-17, 8)]
 }
 
 test "the table ends where even the weakest field needs too much voltage" {
-  expect build(Grid(round)).rows.size == 4  // The limit is 1,975 rpm.
+  expect built.entries(round).size == 4  // The limit is 1,975 rpm.
 }
 
 test "the check refuses each kind of unsound entry" {
@@ -25,9 +27,19 @@ test "the check refuses each kind of unsound entry" {
   expect not passes_check(round, 0, 1, reached(0, 11))      // a step too strong
 }
 
+test "the check refuses a row that's marked too early, or is too long" {
+  idle = PackedPair { d: 0, q: 0 }
+  half = PackedPair { d: 0, q: 10 }
+  full = PackedPair { d: 0, q: 20 }
+  expect row_passes_check(round, 0, Row { reached: [idle, half, full], strongest: full })
+  expect not row_passes_check(round, 0, Row { reached: [idle, half], strongest: full })
+  expect not row_passes_check(round, 0, Row { reached: [idle, half, half], strongest: full })
+  expect not row_passes_check(round, 0, Row { reached: List.filled(5, idle), strongest: full })
+}
+
 test "the whole table agrees with the plain version" (seed: u64, is_extreme: Bool) {
   design = samples.small(seed, is_extreme)
-  rows = build(Grid(design)).rows
+  rows = built.entries(design)
   for index in 0..design.axes.speed_count() {
     rpm = index * design.axes.step_rpm
     points = plain.permitted_points(design, rpm)
@@ -58,15 +70,15 @@ test "the whole table agrees with the plain version" (seed: u64, is_extreme: Boo
 
 test "any design on any grid gives a table that passes the check" (seed: u64) {
   design = samples.extreme(seed, 32_767)
-  expect build(Grid(design)).rows[0][0] == reached(0, 0)
+  expect built.entries(design)[0][0] == reached(0, 0)
 }
 
 test "a row that's over the limit by less than floats can tell is left out" {
-  expect build(Grid(samples.hair_over)).rows.size == 1
+  expect built.entries(samples.hair_over).size == 1
 }
 
 fn expect_same_as_every_line(design: Design) {
-  rows = build(Grid(design)).rows
+  rows = built.entries(design)
   for index in 0..design.axes.speed_count() {
     rpm = index * design.axes.step_rpm
     peak = every_line.peak_torque(design, rpm) else {

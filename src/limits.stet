@@ -24,6 +24,11 @@ pub type DSteps = Int where -design.max_current_steps <= it <= design.max_curren
 pub type QSteps = Int where 0 <= it <= design.max_current_steps
 pub data Pair { d: DSteps, q: QSteps }
 
+// The same in four bytes, for keeping many.
+pub data PackedPair { d: i16, q: i16 } where d >= -design.max_current_steps, q >= 0
+
+pub inline fn PackedPair.unpacked(self) -> Pair { Pair { d: @d, q: @q } }
+
 pub spec fn spec_torque(design: Design, pair: Pair) -> Int {
   id = pair.d * design.axes.step_amps.units
   iq = pair.q * design.axes.step_amps.units
@@ -72,18 +77,18 @@ pub fn torque_per_demand(design: Design) -> Int {
 }
 
 // The torque that each step of q current makes, beside this d current.
-pub fn torque_per_step(design: Design, d: DSteps) -> i128 {
+pub inline fn torque_per_step(design: Design, d: DSteps) -> i128 {
   i128(torque_per_demand(design)) * torque_flux(design, d)
 }
 
-pub fn torque(design: Design, pair: Pair) -> i128 {
+pub inline fn torque(design: Design, pair: Pair) -> i128 {
   claim result == spec_torque(design, pair)
 
   torque_per_step(design, pair.d) * pair.q
 }
 
 // The torque that a column of the table asks for.
-pub fn requested_torque(design: Design, request: Size) -> i128 {
+pub inline fn requested_torque(design: Design, request: Size) -> i128 {
   i128(request) * design.axes.step_newton_meters.units * millinewton_meter
 }
 
@@ -95,7 +100,7 @@ pub fn requested_demands(design: Design) -> List<Demand> {
   )
 }
 
-pub fn permits(design: Design, rpm: Rpm, pair: Pair) -> Bool {
+pub inline fn permits(design: Design, rpm: Rpm, pair: Pair) -> Bool {
   claim result == is_within_limits(design, rpm, pair)
   claim never panics
 
@@ -114,15 +119,22 @@ pub fn permits(design: Design, rpm: Rpm, pair: Pair) -> Bool {
     and 3 * (vd * id + vq * iq) <= 2 * supply * design.battery.max_amps.units
 }
 
-fn can_supply(supply: i128, vd: i128, vq: i128) -> Bool {
+inline fn can_supply(supply: i128, vd: i128, vq: i128) -> Bool {
   require 0 <= supply <= 1 << 60
   claim result == (3 * (vd * vd + vq * vq) <= supply * supply)
   claim never panics
 
   // A voltage that's far over the limit may be too large to square.
   if not (-supply <= vd <= supply and -supply <= vq <= supply) { return false }
-  3 * (vd * vd + vq * vq) <= supply * supply
+
+  // Multiplying by 3 would need a slow test for overflow.
+  squared = square(Int(vd)) + square(Int(vq))
+  squared + squared + squared <= square(Int(supply))
 }
+
+type Voltage = Int where -(1 << 60) <= it <= 1 << 60
+
+inline fn square(voltage: Voltage) -> i128 { i128(voltage) * voltage }
 
 // A pair that doesn't brake is no nearer to any limit at a lower speed. So a controller that's
 // between two rows can use the faster one.

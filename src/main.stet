@@ -42,7 +42,7 @@ fn save_outputs(folder: Path, outputs: [Output], design_file: Path) {
 
 fn print_summary(table: Table) {
   axes = table.design.axes
-  marked = table.rows.sum(row => row.count(entry => entry.is_unreachable))
+  marked = table.rows.sum(row => axes.request_count() - row.reached.size)
   speeds = table.rows.size.with_noun("speed", "speeds")
   Console.print("{speeds} by {axes.request_count()} torques, with {marked} marked unreachable")
   if table.rows.size < axes.speed_count() {

@@ -36,7 +36,8 @@ pub fn entries(table: Table) -> Text {
   var csv = "rpm,requested_nm,d_steps,q_steps,unreachable,torque_nm,battery_a,copper_w,iron_w\n"
   for index, row in table.rows {
     rpm = index * design.axes.step_rpm
-    for request, entry in row {
+    for request in 0..design.axes.request_count() {
+      entry = current_table.entry_of(row, request)
       pair = entry.pair
       performance = Performance(design, rpm, pair)
       battery_amps = performance.battery_watts / F64(design.battery.min_volts)
@@ -61,7 +62,8 @@ pub fn efficiency_map(table: Table) -> Text {
   for index, row in table.rows {
     rpm = index * design.axes.step_rpm
     csv.add("\n{rpm}")
-    for entry in row {
+    for request in 0..design.axes.request_count() {
+      entry = current_table.entry_of(row, request)
       csv.push(',')
       if entry.is_unreachable { continue }
       csv.add(Performance(design, rpm, entry.pair).efficiency_percent().to_fixed(1))

@@ -1,4 +1,5 @@
 import math { pi }
+import ./built
 import ./design { Motor }
 import ./grid { Grid }
 import ./plain
@@ -39,7 +40,7 @@ test "the top speeds say which are only the table's own end" {
 
 test "the reported losses and efficiency are the plain version's" (seed: u64, is_extreme: Bool) {
   design = samples.small(seed, is_extreme)
-  for index, row in current_table.build(Grid(design)).rows {
+  for index, row in built.entries(design) {
     rpm = index * design.axes.step_rpm
     for entry in row {
       reported = Performance(design, rpm, entry.pair)

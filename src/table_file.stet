@@ -20,7 +20,7 @@ pub fn encode(table: Table) -> List<u8> {
   claim result.size == header_size + entry_size * table.rows.size * columns
   claim result[..header_size] == header(table)
   claim every n in 0..table.rows.size * columns {
-    holds_entry(result, header_size + entry_size * n, table.rows[n / columns][n % columns])
+    holds_entry(result, header_size + entry_size * n, table.entry(n / columns, n % columns))
   }
 
   var bytes = header(table)
@@ -28,10 +28,10 @@ pub fn encode(table: Table) -> List<u8> {
   for n in 0..table.rows.size * width {
     invariant bytes.size == header_size + entry_size * n
     invariant every done in 0..n {
-      holds_entry(bytes, header_size + entry_size * done, table.rows[done / width][done % width])
+      holds_entry(bytes, header_size + entry_size * done, table.entry(done / width, done % width))
     }
 
-    put_entry(edit bytes, table.rows[n / width][n % width])
+    put_entry(edit bytes, table.entry(n / width, n % width))
   }
 
   bytes

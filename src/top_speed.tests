@@ -1,4 +1,4 @@
-import ./current_table
+import ./built
 import ./design { Axes, Design }
 import ./plain
 import ./samples { round, round_axes }
@@ -35,7 +35,7 @@ test "the plain version makes each torque at its top speed, and not 1 rpm faster
 test "the table's marks are just the entries beyond the curve" (seed: u64, is_extreme: Bool) {
   design = if is_extreme { samples.extreme(seed, 2_000) } else { samples.plausible(seed) }
   currents = Grid(design)
-  rows = current_table.build(currents).rows
+  rows = built.entries(design)
   for request, top in curve(currents) {
     for index in 0..design.axes.speed_count() {
       is_reached = rows.get(index) is some(row) and not row[request].is_unreachable
