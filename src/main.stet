@@ -26,6 +26,12 @@ fn read_design(path: Path) -> Design {
 
 data Output { name: Text, contents: List<u8> }
 
+fn collect(fill: fn(fn([u8]))) -> List<u8> {
+  var bytes = List<u8>()
+  fill(piece => bytes.extend(piece))
+  bytes
+}
+
 fn save_outputs(folder: Path, outputs: [Output], design_file: Path) {
   io.make_folders(folder)
 
@@ -60,8 +66,8 @@ fn run(options: Options) {
 
   // The controller's file is saved last, so a run that fails doesn't leave it without its reports.
   outputs = [
-    Output { name: "table.csv", contents: reports.entries(table).into_bytes() },
-    Output { name: "efficiency.csv", contents: reports.efficiency_map(table).into_bytes() },
+    Output { name: "table.csv", contents: collect(add => reports.entries(table, add)) },
+    Output { name: "efficiency.csv", contents: collect(add => reports.efficiency_map(table, add)) },
     Output {
       name: "top_speed.csv",
       contents: reports.top_speeds(table.design.axes, curve).into_bytes(),

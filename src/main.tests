@@ -3,6 +3,7 @@ import json
 import server/scenarios {
   CommandResult, check_concurrent, read_file, read_file_bytes, run_command, write_file,
 }
+import ./plain_reports
 import ./samples
 
 const commuter: Str = embed "../examples/commuter.json"
@@ -34,8 +35,8 @@ test "writes each file, and says where the table ends" with scenarios {
 
     table = current_table.build(Grid(samples.round))
     expect read_file_bytes("out/table.bin") == table_file.encode(table)
-    expect read_file("out/table.csv") == reports.entries(table)
-    expect read_file("out/efficiency.csv") == reports.efficiency_map(table)
+    expect read_file("out/table.csv") == plain_reports.entries(table)
+    expect read_file("out/efficiency.csv") == plain_reports.efficiency_map(table)
     expect read_file("out/top_speed.csv")
       == "torque_nm,top_rpm,capped_by_max_rpm\n0,1975,0\n3,1458,0\n6,810,0\n9,,0\n"
   })

@@ -1,29 +1,34 @@
 // The CSV files, which are for the engineer. Nothing here affects the table.
+import hint
+import cpu/simd512
+import ./band { Row }
 import ./current_table { Table }
-import ./design { Axes, Design, Quantity, Rpm }
-import ./estimates
-import ./limits { Pair }
+import ./design { Axes, Quantity }
+import ./limits { PackedPair }
+import ./performance { Meter }
+import ./words { Word, Words, lanes }
 
-// What the motor does with one pair of currents at one speed.
-data Performance { newton_meters: F64, battery_watts: F64, copper_watts: F64, iron_watts: F64 }
+// The two large files are passed on in pieces of at least this many bytes.
+const piece_size = 48 * 1024
 
-fn Performance.new(design: Design, rpm: Rpm, pair: Pair) -> Performance {
-  newton_meters = estimates.newton_meters(limits.torque(design, pair))
-  copper_watts = estimates.copper_rate(design) * F64(pair.d * pair.d + pair.q * pair.q)
-  d_flux = estimates.webers(limits.d_flux(design, pair.d))
-  q_flux = estimates.q_flux_per_step(design) * F64(pair.q)
-  Performance {
-    newton_meters,
-    battery_watts: newton_meters * estimates.radians_per_second(rpm) + copper_watts,
-    copper_watts,
-    iron_watts: estimates.iron_rate(design, rpm) * (d_flux * d_flux + q_flux * q_flux),
-  }
+// A line of table.csv is at most 14 bytes of speed and request, and then its cells. The longest of
+// those is the iron loss, which the design's ranges keep below 10^25 watts.
+const max_cells_size = 96
+const max_row_size = (14 + max_cells_size) * (design.max_axis_steps + 1)
+
+inline fn store_cell(word: Word, edit out: [u8], at: Size, separator: u8) -> Size {
+  end = word.store(edit out, at)
+  out[end] = separator
+  end + 1
 }
 
-// The share of the battery's power that reaches the shaft. It's 0 if the losses take all of it.
-fn Performance.efficiency_percent(self) -> F64 {
-  shaft_watts = @battery_watts - @copper_watts - @iron_watts
-  if shaft_watts > 0.0 { 100.0 * shaft_watts / @battery_watts } else { 0.0 }
+// A pair for each lane. Lanes that are left over get no current.
+data Pairs { d: [i16; lanes] = [0; lanes], q: [i16; lanes] = [0; lanes] }
+
+inline fn Pairs.of(batch: [PackedPair]) -> Pairs {
+  var pairs = Pairs {}
+  for lane, pair in batch { (pairs.d[lane], pairs.q[lane]) = (pair.d, pair.q) }
+  pairs
 }
 
 fn request_label(axes: Axes, request: Int) -> Text {
@@ -31,46 +36,146 @@ fn request_label(axes: Axes, request: Int) -> Text {
 }
 
 // A line for each entry: its integers, and what they do.
-pub fn entries(table: Table) -> Text {
-  design = table.design
-  var csv = "rpm,requested_nm,d_steps,q_steps,unreachable,torque_nm,battery_a,copper_w,iron_w\n"
+pub fn entries<E>(table: Table, add: fn([u8]) fails E) {
+  axes = table.design.axes
+  labels =
+    List.filled_by(axes.request_count(), request => Word.of("{request_label(axes, request)},"))
+  header = "rpm,requested_nm,d_steps,q_steps,unreachable,torque_nm,battery_a,copper_w,iron_w\n"
+  var piece = List<u8>.filled(piece_size + max_row_size, 0)
+  var size = store_bytes(header, edit piece, 0)
   for index, row in table.rows {
-    rpm = index * design.axes.step_rpm
-    for request in 0..design.axes.request_count() {
-      entry = current_table.entry_of(row, request)
-      pair = entry.pair
-      performance = Performance(design, rpm, pair)
-      battery_amps = performance.battery_watts / F64(design.battery.min_volts)
-      csv.add("{rpm},{request_label(design.axes, request)},")
-      csv.add("{pair.d},{pair.q},{Int(entry.is_unreachable)},")
-      csv.add("{performance.newton_meters.to_fixed(3)},{battery_amps.to_fixed(3)},")
-      csv.add("{performance.copper_watts.to_fixed(3)},{performance.iron_watts.to_fixed(3)}\n")
+    rpm = index * axes.step_rpm
+    meter = Meter(table.design, rpm)
+    volts = F64(table.design.battery.min_volts)
+    size = store_row(meter, volts, Word.of("{rpm},"), labels, row, edit piece, size)
+    if size >= piece_size {
+      add(piece[..size])
+      size = 0
     }
   }
 
-  csv
+  add(piece[..size])
+}
+
+fn store_bytes(bytes: [u8], edit out: [u8], at: Size) -> Size {
+  out[at..at + bytes.size].copy_from(bytes)
+  at + bytes.size
+}
+
+simd fn store_row(
+  meter: Meter,
+  volts: F64,
+  speed: Word,
+  labels: [Word],
+  row: Row,
+  edit out: [u8],
+  from: Size,
+) -> Size {
+  simd512.enable()
+  var at = from
+  for first in 0..row.reached.size by lanes {
+    batch = row.reached[first..min(first + lanes, row.reached.size)]
+    pairs = Pairs.of(batch)
+    var torques = [0.0; lanes], amps = [0.0; lanes], coppers = [0.0; lanes], irons = [0.0; lanes]
+    var too_long: u32 = 0
+    for lane in 0..lanes {
+      done = meter.measure(pairs.d[lane], pairs.q[lane])
+      (torques[lane], amps[lane]) = (done.newton_meters, done.battery_watts / volts)
+      (coppers[lane], irons[lane]) = (done.copper_watts, done.iron_watts)
+      total = torques[lane] + amps[lane] + coppers[lane] + irons[lane]
+      too_long |= if total > words.fixed_limit { u32(1) << lane } else { 0 }
+    }
+
+    (d, q) = (Words.integers(pairs.d), Words.integers(pairs.q))
+    (torque, battery) = (Words.fixed(torques, 3), Words.fixed(amps, 3))
+    (copper, iron) = (Words.fixed(coppers, 3), Words.fixed(irons, 3))
+    for lane, pair in batch {
+      at = labels[first + lane].store(edit out, speed.store(edit out, at))
+      if too_long & (u32(1) << lane) != 0 {
+        hint.cold_path()
+        at = store_bytes(cells(meter, volts, pair, false), edit out, at)
+        continue
+      }
+
+      at = store_cell(d.at(lane), edit out, at, ',')
+      at = store_cell(q.at(lane), edit out, at, ',')
+      at = Word.of("0,").store(edit out, at)
+      at = store_cell(torque.at(lane), edit out, at, ',')
+      at = store_cell(battery.at(lane), edit out, at, ',')
+      at = store_cell(copper.at(lane), edit out, at, ',')
+      at = store_cell(iron.at(lane), edit out, at, '\n')
+    }
+  }
+
+  // The marked entries differ only in their labels.
+  var marked = [u8(0); max_cells_size]
+  marked_size = store_bytes(cells(meter, volts, row.strongest, true), edit marked, 0)
+  for label in labels[row.reached.size..] {
+    at = label.store(edit out, speed.store(edit out, at))
+    edit line = out[at..at + max_cells_size]
+    for k in 0..max_cells_size { line[k] = marked[k] }
+    at += marked_size
+  }
+
+  at
+}
+
+// The part of a line that follows the request, for numbers of any size.
+fn cells(meter: Meter, volts: F64, pair: PackedPair, is_unreachable: Bool) -> Text {
+  done = meter.measure(pair.d, pair.q)
+  var text = "{pair.d},{pair.q},{Int(is_unreachable)},"
+  text.add("{done.newton_meters.to_fixed(3)},{(done.battery_watts / volts).to_fixed(3)},")
+  text.add("{done.copper_watts.to_fixed(3)},{done.iron_watts.to_fixed(3)}\n")
+  text
 }
 
 // A line for each speed and a column for each torque. An unreachable request is left empty.
-pub fn efficiency_map(table: Table) -> Text {
-  design = table.design
-  var csv = "rpm"
-  for request in 0..design.axes.request_count() {
-    csv.add(",{request_label(design.axes, request)} Nm")
-  }
+pub fn efficiency_map<E>(table: Table, add: fn([u8]) fails E) {
+  axes = table.design.axes
+  var header = "rpm"
+  for request in 0..axes.request_count() { header.add(",{request_label(axes, request)} Nm") }
 
+  var piece = List<u8>.filled(piece_size + max_row_size, 0)
+  var size = store_bytes(header + "\n", edit piece, 0)
   for index, row in table.rows {
-    rpm = index * design.axes.step_rpm
-    csv.add("\n{rpm}")
-    for request in 0..design.axes.request_count() {
-      entry = current_table.entry_of(row, request)
-      csv.push(',')
-      if entry.is_unreachable { continue }
-      csv.add(Performance(design, rpm, entry.pair).efficiency_percent().to_fixed(1))
+    rpm = index * axes.step_rpm
+    size = Word.of("{rpm},").store(edit piece, size)
+    size = store_efficiencies(Meter(table.design, rpm), row.reached, edit piece, size)
+
+    // Every cell has a comma after it, and the last of those becomes the end of the line.
+    end = size + axes.request_count() - row.reached.size
+    piece[size..end].fill(',')
+    piece[end - 1] = '\n'
+    size = end
+    if size >= piece_size {
+      add(piece[..size])
+      size = 0
     }
   }
 
-  csv + "\n"
+  add(piece[..size])
+}
+
+simd fn store_efficiencies(
+  meter: Meter,
+  reached: [PackedPair],
+  edit out: [u8],
+  from: Size,
+) -> Size {
+  simd512.enable()
+  var at = from
+  for batch in reached.chunks(lanes) {
+    pairs = Pairs.of(batch)
+    var percents = [0.0; lanes]
+    for lane in 0..lanes {
+      percents[lane] = meter.measure(pairs.d[lane], pairs.q[lane]).efficiency_percent()
+    }
+
+    texts = Words.fixed(percents, 1)
+    for lane in 0..batch.size { at = store_cell(texts.at(lane), edit out, at, ',') }
+  }
+
+  at
 }
 
 // A line for each torque. Its speed is left empty if the motor can't make it at all.

@@ -1,13 +1,72 @@
 import math { pi }
 import ./built
-import ./design { Motor }
+import ./design { Battery, Design, Motor }
 import ./grid { Grid }
 import ./plain
+import ./plain_reports
 import ./samples { round, round_axes, round_motor }
+
+fn entries_text(table: Table) -> Text {
+  var text = ""
+  entries(table, piece => text.add(piece.utf8_lossy()))
+  text
+}
+
+fn efficiency_text(table: Table) -> Text {
+  var text = ""
+  efficiency_map(table, piece => text.add(piece.utf8_lossy()))
+  text
+}
+
+fn expect_plain_reports(design: Design) {
+  table = current_table.build(Grid(design))
+  expect entries_text(table) == plain_reports.entries(table)
+  expect efficiency_text(table) == plain_reports.efficiency_map(table)
+}
+
+test "the reports are the plain ones, byte for byte" (seed: u64, is_extreme: Bool) {
+  expect_plain_reports(samples.large(seed, is_extreme))
+}
+
+test "so are reports that take several pieces" {
+  expect_plain_reports(Design {
+    ..round,
+    axes: Axes {
+      ..round_axes,
+      step_rpm: 10,
+      max_rpm: 900,
+      step_newton_meters: 0.05,
+      max_newton_meters: 7,
+    },
+  })
+}
+
+test "so are full rows of the longest numbers" {
+  expect_plain_reports(Design {
+    motor: Motor {
+      pole_pairs: 1,
+      resistance_milliohms: 100,
+      d_inductance_microhenries: 100_000,
+      q_inductance_microhenries: 0.001,
+      magnet_flux_milliwebers: 0.001,
+      hysteresis_watts: 10_000,
+      eddy_watts: 10_000,
+      max_amps: 1_000,
+    },
+    battery: Battery { min_volts: 1_000, max_amps: 1_000 },
+    axes: Axes {
+      step_rpm: 10,
+      max_rpm: 100,
+      step_newton_meters: 3.921,
+      max_newton_meters: 999.855,
+      step_amps: 0.031,
+    },
+  })
+}
 
 test "the entries list each pair with its torque, battery current and losses" {
   lossy = Design { ..round, motor: Motor { ..round_motor, hysteresis_watts: 0.2, eddy_watts: 0.4 } }
-  csv = entries(current_table.build(Grid(lossy)))
+  csv = entries_text(current_table.build(Grid(lossy)))
   lines = csv.lines()
   expect lines.size == 17
 
@@ -17,7 +76,7 @@ test "the entries list each pair with its torque, battery current and losses" {
 }
 
 test "the efficiency map leaves out what's unreachable" {
-  expect efficiency_map(current_table.build(Grid(round))) == """
+  expect efficiency_text(current_table.build(Grid(round))) == """
     rpm,0 Nm,3 Nm,6 Nm,9 Nm
     0,0.0,0.0,0.0,
     500,0.0,91.3,84.0,
@@ -43,7 +102,7 @@ test "the reported losses and efficiency are the plain version's" (seed: u64, is
   for index, row in built.entries(design) {
     rpm = index * design.axes.step_rpm
     for entry in row {
-      reported = Performance(design, rpm, entry.pair)
+      reported = Meter(design, rpm).measure(i16(entry.pair.d), i16(entry.pair.q))
       point = plain.point(design, rpm, entry.pair.d, entry.pair.q)
       loss = reported.copper_watts + reported.iron_watts
       expect (loss - point.loss_watts).abs() <= plain.tolerance * point.loss_watts

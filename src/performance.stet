@@ -1,0 +1,53 @@
+// What the motor does with a pair of currents, in 64-bit floats, for the reports.
+import ./design { Design, Rpm }
+import ./estimates { Fluxes }
+import ./limits
+
+// The equations' coefficients at one speed.
+pub type Meter {
+  fluxes: Fluxes,
+  torque_per_demand: F64,
+  q_flux_per_step: F64,
+  copper_rate: F64,
+  iron_rate: F64,
+  radians_per_second: F64,
+}
+
+pub fn Meter.new(design: Design, rpm: Rpm) -> Meter {
+  Meter {
+    fluxes: Fluxes(design),
+    torque_per_demand: F64(limits.torque_per_demand(design)),
+    q_flux_per_step: estimates.q_flux_per_step(design),
+    copper_rate: estimates.copper_rate(design),
+    iron_rate: estimates.iron_rate(design, rpm),
+    radians_per_second: estimates.radians_per_second(rpm),
+  }
+}
+
+pub data Performance { newton_meters: F64, battery_watts: F64, copper_watts: F64, iron_watts: F64 }
+
+// The pair mustn't brake.
+pub inline fn Meter.measure(self, d_steps: i16, q_steps: i16) -> Performance {
+  (d, q) = (F64(i32(d_steps)), F64(i32(q_steps)))
+
+  // Both factors are exact, so this is the exact torque, rounded once. Only a zero could have a
+  // sign.
+  torque = (@torque_per_demand * q * @fluxes.torque_flux(d)).abs()
+  newton_meters = torque / F64(limits.millinewton_meter) / 1e3
+  copper_watts = @copper_rate * (d * d + q * q)
+  d_flux = @fluxes.d_webers(d)
+  q_flux = @q_flux_per_step * q
+  Performance {
+    newton_meters,
+    battery_watts: newton_meters * @radians_per_second + copper_watts,
+    copper_watts,
+    iron_watts: @iron_rate * (d_flux * d_flux + q_flux * q_flux),
+  }
+}
+
+// The share of the battery's power that reaches the shaft. It's 0 if the losses take all of it.
+pub inline fn Performance.efficiency_percent(self) -> F64 {
+  shaft_watts = @battery_watts - @copper_watts - @iron_watts
+  percent = 100.0 * shaft_watts / @battery_watts
+  if shaft_watts > 0.0 { percent } else { 0.0 }
+}
