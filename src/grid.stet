@@ -7,6 +7,7 @@
 // even a fractional q that makes just the torque would break a limit, or lose more than the best
 // pair so far. At a fixed torque, the loss and the share of each limit are convex functions of d.
 // They're lower at the best pair than at that line, so they only get worse beyond it.
+import cpu/simd512
 import ./bisect
 import ./design { Design, Rpm }
 import ./estimates { Estimator, Fluxes, larger, smaller, surely_beyond, surely_within }
@@ -132,6 +133,7 @@ fn Region.try_line(edit self, d: Int, q: Int) {
 
 // Each lane takes a line, and looks for a pair that beats the peak so far.
 simd fn Region.find_peak(edit self, guess: DSteps) {
+  simd512.enable()
   estimator = @estimator
   q = guesses.height(estimator, F32(guess)).to_int_clamped(0, design.max_current_steps)
   @try_line(guess, max(q - 1, 0))

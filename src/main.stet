@@ -4,9 +4,7 @@ import system
 import ./current_table { Table }
 import ./design { Design }
 import ./grid { Grid }
-import ./reports
-import ./table_file
-import ./top_speed
+import ./output_folder
 
 // Finds a scooter motor's most efficient currents for every speed and torque.
 data Options {
@@ -24,28 +22,6 @@ fn read_design(path: Path) -> Design {
   design.parse(source) catch e { fail Failure.bad_input("the design is invalid: {e}") }
 }
 
-data Output { name: Text, contents: List<u8> }
-
-fn collect(fill: fn(fn([u8]))) -> List<u8> {
-  var bytes = List<u8>()
-  fill(piece => bytes.extend(piece))
-  bytes
-}
-
-fn save_outputs(folder: Path, outputs: [Output], design_file: Path) {
-  io.make_folders(folder)
-
-  // Two runs at once would otherwise leave some files from each.
-  _lock = io.lock("{folder}/")
-  for output in outputs {
-    if io.is_same_file("{folder}/{output.name}", design_file) {
-      fail Failure.bad_input("{output.name} would overwrite the design")
-    }
-  }
-
-  for output in outputs { io.save("{folder}/{output.name}", output.contents) }
-}
-
 fn print_summary(table: Table) {
   axes = table.design.axes
   marked = table.rows.sum(row => axes.request_count() - row.reached.size)
@@ -59,24 +35,21 @@ fn print_summary(table: Table) {
   }
 }
 
+fn build_and_save(currents: Grid, folder: Path, design_file: Path) -> Table {
+  table = current_table.build(currents)
+  io.make_folders(folder)
+  output_folder.save(table, folder, design_file)
+  table
+}
+
 fn run(options: Options) {
   currents = Grid(read_design(options.design_file.path()))
-  table = current_table.build(currents)
-  curve = top_speed.curve(currents)
-
-  // The controller's file is saved last, so a run that fails doesn't leave it without its reports.
-  outputs = [
-    Output { name: "table.csv", contents: collect(add => reports.entries(table, add)) },
-    Output { name: "efficiency.csv", contents: collect(add => reports.efficiency_map(table, add)) },
-    Output {
-      name: "top_speed.csv",
-      contents: reports.top_speeds(table.design.axes, curve).into_bytes(),
-    },
-    Output { name: "table.bin", contents: table_file.encode(table) },
-  ]
-
-  save_outputs(options.folder.path(), outputs, options.design_file.path()) catch io.Error(e) {
-    fail Failure.write_failed("{e}")
+  table = build_and_save(currents, options.folder.path(), options.design_file.path()) catch e {
+    fail match e {
+      io.Error(reason) => Failure.write_failed("{reason}")
+      output_folder.WouldOverwriteDesign(clash) =>
+        Failure.bad_input("{clash.file_name} would overwrite the design")
+    }
   }
 
   print_summary(table)

@@ -1,10 +1,12 @@
 // These tests run the real main on a simulated machine.
 import json
 import server/scenarios {
-  CommandResult, check_concurrent, read_file, read_file_bytes, run_command, write_file,
+  CommandResult, check_concurrent, power_loss, read_file, read_file_bytes, run_command,
+  set_disk_fault, write_file,
 }
 import ./plain_reports
 import ./samples
+import ./table_file
 
 const commuter: Str = embed "../examples/commuter.json"
 
@@ -61,6 +63,41 @@ test "never overwrites the design" with scenarios {
 
 test "two runs into one folder act as if one ran after the other" with scenarios {
   with_tool(() => check_concurrent("round.json out", "other.json out"))
+}
+
+const file_names: List<Text> = ["table.csv", "efficiency.csv", "top_speed.csv", "table.bin"]
+
+fn files_in(folder: Str) -> List<List<u8>?> {
+  file_names.map(name => read_file_bytes("{folder}/{name}"))
+}
+
+test "whatever fails, each file is whole, and table.bin is never newer than its reports"
+    with scenarios {
+  is_replacing = each(false, true)
+  with_tool(() => {
+    expect run_command("other.json expected").exit_code == 0
+    if is_replacing { expect run_command("round.json out").exit_code == 0 }
+    (before, after) = (files_in("out"), files_in("expected"))
+
+    var exit_code = -1
+    simulate(() => { exit_code = run_command("other.json out").exit_code })
+    power_loss()
+
+    found = files_in("out")
+    for index, file in found { expect file == before[index] or file == after[index] }
+    if exit_code == 0 or found[3] == after[3] { expect found == after }
+  })
+}
+
+test "a full disk leaves the old files" with scenarios {
+  with_tool(() => {
+    expect run_command("round.json out").exit_code == 0
+    before = files_in("out")
+    set_disk_fault(:full)
+    expect run_command("other.json out").exit_code == 3
+    set_disk_fault(:ok)
+    expect files_in("out") == before
+  })
 }
 
 // Each mistake is one replacement in a good design.

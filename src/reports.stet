@@ -8,8 +8,9 @@ import ./limits { PackedPair }
 import ./performance { Meter }
 import ./words { Word, Words, lanes }
 
-// The two large files are passed on in pieces of at least this many bytes.
-const piece_size = 48 * 1024
+// The two large files are passed on in pieces of just this size, apart from the last. The system
+// stores a write faster if it's of whole pages.
+const piece_size = 64 * 1024
 
 // A line of table.csv is at most 14 bytes of speed and request, and then its cells. The longest of
 // those is the iron loss, which the design's ranges keep below 10^25 watts.
@@ -48,13 +49,18 @@ pub fn entries<E>(table: Table, add: fn([u8]) fails E) {
     meter = Meter(table.design, rpm)
     volts = F64(table.design.battery.min_volts)
     size = store_row(meter, volts, Word.of("{rpm},"), labels, row, edit piece, size)
-    if size >= piece_size {
-      add(piece[..size])
-      size = 0
-    }
+    size = pass_on_if_full(edit piece, size, add)
   }
 
   add(piece[..size])
+}
+
+// Returns the size of what's left, which is moved to the front.
+fn pass_on_if_full<E>(edit piece: [u8], size: Size, add: fn([u8]) fails E) -> Size {
+  if size < piece_size { return size }
+  add(piece[..piece_size])
+  piece.copy_items(piece_size, 0, size - piece_size)
+  size - piece_size
 }
 
 fn store_bytes(bytes: [u8], edit out: [u8], at: Size) -> Size {
@@ -147,10 +153,7 @@ pub fn efficiency_map<E>(table: Table, add: fn([u8]) fails E) {
     piece[size..end].fill(',')
     piece[end - 1] = '\n'
     size = end
-    if size >= piece_size {
-      add(piece[..size])
-      size = 0
-    }
+    size = pass_on_if_full(edit piece, size, add)
   }
 
   add(piece[..size])

@@ -1,0 +1,80 @@
+// Saves the four files. Each is written and synced on a core of its own, since most of a run is
+// spent waiting for the disk.
+import cores
+import file_changes { PendingFile, SaveOptions }
+import io
+import system { Disk, FileId }
+import ./current_table { Table }
+import ./grid { Grid }
+import ./reports
+import ./table_file
+import ./top_speed
+
+// The largest comes first, so that it's started first.
+table Output | file_name: Str {
+  entries    | "table.csv"
+  efficiency | "efficiency.csv"
+  top_speeds | "top_speed.csv"
+  controller | "table.bin"
+}
+
+pub data WouldOverwriteDesign { file_name: Text }
+
+// A new file gets the usual permissions.
+const save_options = SaveOptions { mode: 0o666 }
+
+fn write(output: Output, table: Table, add: fn([u8]) fails io.Error) {
+  match output {
+    :entries => reports.entries(table, add)
+    :efficiency => reports.efficiency_map(table, add)
+    :top_speeds => add(reports.top_speeds(table.design.axes, top_speed.curve(Grid(table.design))))
+    :controller => add(table_file.encode(table))
+  }
+}
+
+// Returns once the contents are durable. These calls block their core, where io's would start
+// another thread and copy the pieces into a buffer.
+fn write_and_sync(output: Output, table: Table, file: FileId, name: Path) {
+  var size: Size = 0
+  write(output, table, piece => {
+    if Disk.write_at(file, size, piece) is :failed(reason) { fail io.error(name, reason) }
+    size += piece.size
+  })
+
+  if Disk.sync(file, true) is :failed(reason) { fail io.error(name, reason) }
+}
+
+// The folder has to exist.
+pub fn save(table: Table, path: Path, design_file: Path) {
+  // Two runs at once would otherwise leave some files from each.
+  _lock = io.lock("{path}/")
+  for output in Output.all {
+    if io.is_same_file("{path}/{output.file_name}", design_file) {
+      fail WouldOverwriteDesign { file_name: output.file_name }
+    }
+  }
+
+  folder = io.Folder.open_to_edit(path)
+  file_changes.with_uncommitted_file_in(folder, Output.controller.file_name, save_options, last => {
+    controller_file = last.file
+    _ = cores.map(Output.all, output => {
+      name: Path = "{path}/{output.file_name}"
+      if output is :controller { return write_and_sync(output, table, controller_file, name) }
+      file_changes.with_uncommitted_file_in(
+        io.Folder.open_to_edit(path),
+        output.file_name,
+        save_options,
+        report => {
+          write_and_sync(output, table, report.file, name)
+          report.commit_unsynced()
+        },
+      )
+    })
+
+    // The controller's file is replaced only when the reports' names are durable, so neither a
+    // failure nor a power cut leaves it without them.
+    folder.sync()
+    last.commit_unsynced()
+    folder.sync()
+  })
+}
