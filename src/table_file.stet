@@ -25,6 +25,7 @@ pub fn encode(table: Table) -> List<u8> {
 
   var bytes = header(table)
   width = table.design.axes.request_count()
+  bytes.reserve_exact(entry_size * table.rows.size * width)
   for n in 0..table.rows.size * width {
     invariant bytes.size == header_size + entry_size * n
     invariant every done in 0..n {
