@@ -1,6 +1,5 @@
 // Finds the most efficient pairs for a band of neighboring speeds, with a speed in each lane.
 // grid.stet says why a search can stop where it does.
-import hint
 import ./design
 import ./estimates { Estimator, Weights, larger, smaller, surely_beyond, surely_within }
 import ./grid { Region, Target }
@@ -290,10 +289,7 @@ simd fn Band.walk(
 
       var permitted = searching & mask_where(lane => loads[lane] <= surely_beyond)
       doubtful = permitted & mask_where(lane => loads[lane] >= surely_within)
-      if doubtful != 0 {
-        hint.cold_path()
-        permitted &= ~refused(regions, lines, qs, doubtful)
-      }
+      if doubtful != 0 { permitted &= ~refused(regions, lines, qs, doubtful) }
 
       for lane in 0..lanes {
         loss = if has_lane(permitted, lane) { losses[lane] } else { F32.infinity() }
@@ -316,7 +312,6 @@ simd fn Band.walk(
 
 // Settles the pairs that are too near a limit for floats to tell.
 fn refused(regions: [Region], lines: Lanes, qs: Lanes, doubtful: Mask) -> Mask {
-  hint.no_inline()
   var mask: Mask = 0, left = doubtful
   while left != 0 {
     lane = left.trailing_zeros()

@@ -54,7 +54,7 @@ inline fn passes_check(design: Design, rpm: Rpm, request: Size, entry: Entry) ->
 }
 
 fn row_passes_check(design: Design, rpm: Rpm, row: Row) -> Bool {
-  claim if result { is_sound_row(design, rpm, row) }
+  claim result == is_sound_row(design, rpm, row)
 
   count = design.axes.request_count()
   if row.reached.size > count { return false }
@@ -121,5 +121,22 @@ pub proof fn closed_throttle_coasts(table: Table, index: Int) {
   require 0 <= index < table.rows.size
   claim limits.spec_torque(table.design, table.entry(index, 0).pair) == 0
 
-  prove is_sound(table.design, index * table.design.axes.step_rpm, 0, table.entry(index, 0))
+  rpm = index * table.design.axes.step_rpm
+  prove is_sound_row(table.design, rpm, table.rows[index])
+  no_request_makes_no_torque(table.design, rpm, entry_of(table.rows[index], 0))
+}
+
+// Torque is in proportion to q, so if one step less would brake, this pair would too.
+proof fn no_request_makes_no_torque(design: Design, rpm: Int, entry: Entry) {
+  require is_sound(design, rpm, 0, entry)
+  claim limits.spec_torque(design, entry.pair) == 0
+
+  pair = entry.pair
+  per_step = limits.spec_torque(design, Pair { d: pair.d, q: 1 })
+  prove limits.spec_torque(design, pair) == per_step * pair.q
+  if pair.q > 0 {
+    prove limits.spec_torque(design, Pair { d: pair.d, q: pair.q - 1 }) == per_step * (pair.q - 1)
+    prove per_step * (pair.q - 1) < 0
+    prove per_step < 0
+  }
 }

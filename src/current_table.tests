@@ -1,5 +1,5 @@
 import ./built
-import ./design { Axes, Battery, Motor }
+import ./design { Axes, Battery, Motor, Quantity }
 import ./every_line
 import ./limits { PackedPair }
 import ./plain
@@ -105,6 +105,30 @@ test "a search of every line chooses the same pairs on a coarse grid" (
 
 test "a search of every line chooses the same pairs on a fine grid" (seed: u64, is_extreme: Bool) {
   expect_same_as_every_line(samples.large(seed, is_extreme))
+}
+
+test "it chooses the same for several bands of close speeds" (seed: u64, is_extreme: Bool) {
+  design = if is_extreme { samples.extreme(seed, 300) } else { samples.plausible(seed) }
+  step_rpm = design.axes.max_rpm.ceil_div(50)
+  step_amps = Quantity.units(design.motor.max_amps.units.ceil_div(300))
+  expect_same_as_every_line(Design {
+    ..design,
+    axes: Axes { ..design.axes, step_rpm, max_rpm: 40 * step_rpm, step_amps },
+  })
+}
+
+test "it chooses the same where floats can't tell thousands of lines' losses apart" {
+  expect_same_as_every_line(Design {
+    ..round,
+    motor: Motor {
+      ..round_motor,
+      resistance_milliohms: 0.001,
+      d_inductance_microhenries: 0.001,
+      q_inductance_microhenries: each(0.001, 0.002),
+      hysteresis_watts: 10_000,
+    },
+    axes: Axes { ..round_axes, step_rpm: 50, max_rpm: 200, step_amps: 0.005 },
+  })
 }
 
 test "it chooses the same on the finest grid, where many pairs are a hair from a limit" {

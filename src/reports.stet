@@ -1,5 +1,4 @@
 // The CSV files, which are for the engineer. Nothing here affects the table.
-import hint
 import cpu/simd512
 import ./band { Row }
 import ./current_table { Table }
@@ -98,7 +97,6 @@ simd fn store_row(
     for lane, pair in batch {
       at = labels[first + lane].store(edit out, speed.store(edit out, at))
       if too_long & (u32(1) << lane) != 0 {
-        hint.cold_path()
         at = store_bytes(cells(meter, volts, pair, false), edit out, at)
         continue
       }
