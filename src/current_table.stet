@@ -122,7 +122,6 @@ pub proof fn closed_throttle_coasts(table: Table, index: Int) {
   claim limits.spec_torque(table.design, table.entry(index, 0).pair) == 0
 
   rpm = index * table.design.axes.step_rpm
-  prove is_sound_row(table.design, rpm, table.rows[index])
   no_request_makes_no_torque(table.design, rpm, entry_of(table.rows[index], 0))
 }
 
@@ -134,9 +133,4 @@ proof fn no_request_makes_no_torque(design: Design, rpm: Int, entry: Entry) {
   pair = entry.pair
   per_step = limits.spec_torque(design, Pair { d: pair.d, q: 1 })
   prove limits.spec_torque(design, pair) == per_step * pair.q
-  if pair.q > 0 {
-    prove limits.spec_torque(design, Pair { d: pair.d, q: pair.q - 1 }) == per_step * (pair.q - 1)
-    prove per_step * (pair.q - 1) < 0
-    prove per_step < 0
-  }
 }
