@@ -8,7 +8,8 @@
 - **Is a request for torque at the shaft?** It's taken as the torque that the currents make. Iron
   loss drags on the rotor, so it lowers the efficiency and leaves the shaft a little less.
 - **Does every point of the grid have to be calculated?** The search gives the answer for the whole
-  grid, but skips points that can't win. Only the plain version visits them all.
+  grid, but skips points that can't win, which is nearly all of them. Only the plain version visits
+  them all.
 
 ## Rules that must always hold
 1. No entry, as the integers that my controller reads, exceeds the motor's current, the battery's
@@ -33,5 +34,5 @@
 - A design with an unknown field, or a number that would have to be rounded, is refused.
 - The output folder is made if it's missing, and the four files in it are replaced, unless one of
   them is the design. Two runs into one folder take turns.
-- Each file is replaced whole, and table.bin last. A run that fails partway may leave new CSV files
-  beside the old table.bin.
+- Each file is replaced whole, and table.bin last. The CSV files are replaced in no fixed order, so
+  a run that fails partway may leave any of them new beside the old table.bin.

@@ -58,12 +58,20 @@ row, or for a blend of entries.
 
 ## How it searches
 The grid is every pair of integers that the table could hold, so no rounding comes after the limits
-are tested. At each speed, SIMD loops take 16 d currents at a time, find how much q current the
-limits permit, and compare the losses of the pairs that just reach each torque. A pair that's too
-near a limit for floats to tell is settled in exact integers.
+are tested. SIMD loops calculate the torque, voltage and losses of the pairs that just reach each
+torque, for 16 speeds or 16 d currents at a time. They start at an estimate of the best d current,
+and go outward until a bound shows that no pair further out can win ([src/grid.stet](src/grid.stet)
+says why). A pair that's too near a limit for floats to tell is settled in exact integers.
 
-The largest design (test/largest.json) has 256 speeds, 256 torques and 1.7 billion pairs at each
-speed. It takes 40 MB, and 0.5 s on four cores with AVX-512, or 0.9 s with AVX2.
+| On four cores | Time | Memory |
+|-|-|-|
+| examples/commuter.json | 3 ms | 3.0 MB |
+| A sweep of 60 hub motors, with 128 to 256 speeds and torques | 0.4 s in all | 3.4 MB |
+| test/largest.json, with 256 speeds, 256 torques and 1.7 billion pairs at each speed | 12 ms | 3.4 MB |
+
+Over half of the sweep's time goes to writing and syncing the files, and it takes about 4% longer
+without AVX-512. A motor whose loss hardly changes with its d current has many more pairs to compare.
+The slowest one found takes 0.5 s.
 
 ## What's proved, checked and tested
 **Checked on every run,** in exact integers, before anything is written. A failure would stop the
@@ -85,5 +93,13 @@ motors from across the ranges:
 - The top speeds are right to the rpm, and the table ends only where nothing is permitted.
 - The equations are the textbook's, and the reported losses and efficiencies follow them.
 
-Reading the design and saving the files are only tested too. A script reads the built program's
-table.bin, at the largest size, and checks every entry's limits and mark in exact fractions.
+The rest is only tested too:
+- The search skips no winner. On fine grids as well, it picks the very pairs that a search of every
+  d current does.
+- The CSV files are byte for byte what plain formatting writes.
+- The design is read or refused as above.
+- After a simulated kill, power cut or disk failure, each file is whole, and table.bin is never newer
+  than the other three.
+
+A script reads the built program's table.bin, at the largest size, and checks every entry's limits
+and mark in exact fractions.
