@@ -1,9 +1,10 @@
 // These tests run the real main on a simulated machine.
 import json
 import server/scenarios {
-  CommandResult, check_concurrent, power_loss, read_file, read_file_bytes, run_command,
+  CommandResult, check_concurrent, main_host, power_loss, read_file, read_file_bytes, run_command,
   set_disk_fault, write_file,
 }
+import sim
 import ./plain_reports
 import ./samples
 import ./table_file
@@ -86,6 +87,36 @@ test "whatever fails, each file is whole, and table.bin is never newer than its 
     found = files_in("out")
     for index, file in found { expect file == before[index] or file == after[index] }
     if exit_code == 0 or found[3] == after[3] { expect found == after }
+  })
+}
+
+const max_file_operations = 90
+
+// A disk may keep a later rename and lose an earlier one. `simulate` seldom chooses that, so this
+// tries many choices of what's kept, at every moment.
+test "whichever renames outlast a power cut, table.bin is never newer than its reports"
+    with scenarios {
+  operation = each(1..=max_file_operations)
+  with_tool(() => {
+    expect run_command("other.json expected").exit_code == 0
+    expect run_command("round.json out").exit_code == 0
+    (before, after) = (files_in("out"), files_in("expected"))
+
+    (_, paused) = sim.pause_at_file_operation(
+      operation,
+      1m,
+      () => run_command("other.json out"),
+      _ => main_host().edit_disk((edit disk) => copy disk),
+    )
+    if operation == max_file_operations { expect paused is none }
+    running = paused else return
+    for seed in 0..32 {
+      var disk = copy running
+      disk.restart(seed)
+      found = file_names.map(name => copy disk.files.get("out/{name}"))
+      for index, file in found { expect file == before[index] or file == after[index] }
+      if found[3] == after[3] { expect found == after }
+    }
   })
 }
 
