@@ -1,3 +1,4 @@
+import random
 import ./built
 import ./design { Axes, Battery, Motor, Quantity }
 import ./every_line
@@ -65,6 +66,55 @@ test "the whole table agrees with the plain version" (seed: u64, is_extreme: Boo
       )
       expect rivals.all(point => found.loss_watts <= point.loss_watts * (1.0 + plain.tolerance))
     }
+  }
+}
+
+test "the plain version's lowest points have its least loss" (seed: u64, is_extreme: Bool) {
+  design = samples.small(seed, is_extreme)
+  rpm = design.axes.step_rpm
+  points = plain.permitted_points(design, rpm)
+  for request in 0..design.axes.request_count() {
+    wanted = F64(design.axes.step_newton_meters) * F64(request)
+    lowest = plain.lowest_points(design, rpm, wanted * (1.0 + 1e-9))
+    expect plain.least_loss(lowest, wanted) == plain.least_loss(points, wanted)
+  }
+}
+
+fn expect_no_better_point(table: Table, index: Int, request: Int) {
+  design = table.design
+  rpm = index * design.axes.step_rpm
+  entry = table.entry(index, request)
+  wanted = F64(design.axes.step_newton_meters) * F64(request)
+  found = plain.point(design, rpm, entry.pair.d, entry.pair.q)
+  expect not found.is_clearly_forbidden()
+
+  rivals = plain.lowest_points(design, rpm, min(wanted * (1.0 + 1e-9), found.newton_meters))
+  expect rivals.all(point => found.loss_watts <= point.loss_watts * (1.0 + plain.tolerance))
+  if entry.is_unreachable {
+    expect rivals.all(point => point.newton_meters <= found.newton_meters * (1.0 + 1e-9))
+  }
+}
+
+test "the plain version finds nothing better in a row of a fine grid" (
+  seed: u64,
+  is_extreme: Bool,
+  row: u8,
+) {
+  table = build(Grid(samples.large(seed, is_extreme)))
+  for request in 0..table.design.axes.request_count() {
+    expect_no_better_point(table, row % table.rows.size, request)
+  }
+}
+
+test "the plain version finds nothing better in a full-size table" (seed: u64) {
+  table = build(Grid(samples.hub(seed)))
+  var rng = random.new(~seed)
+  index = rng.below(table.rows.size)
+  reached_count = table.rows[index].reached.size
+
+  // The last request that's reached is the nearest to a limit.
+  for request in [rng.below(reached_count), reached_count - 1, 255] {
+    expect_no_better_point(table, index, request)
   }
 }
 

@@ -69,3 +69,24 @@ pub fn least_loss(permitted: [Point], newton_meters: F64) -> F64? {
   enough = permitted.filter(point => point.newton_meters >= newton_meters * (1.0 + 1e-9))
   enough.min_by(point => point.loss_watts)?.loss_watts
 }
+
+// For grids that are too fine to visit whole. It tries every d current, with the lowest q that
+// makes the torque, and returns the points that are clearly permitted.
+pub fn lowest_points(design: Design, rpm: Int, newton_meters: F64) -> List<Point> {
+  reach = design.motor.max_amps.units / design.axes.step_amps.units
+  var lowest = List<Point>()
+  for d in -reach..=reach {
+    per_step = point(design, rpm, d, 1).newton_meters
+    below = if per_step > 0.0 {
+      (newton_meters / per_step).floor().to_int_clamped(0, reach)
+    } else {
+      0
+    }
+
+    var found = point(design, rpm, d, below)
+    if found.newton_meters < newton_meters { found = point(design, rpm, d, below + 1) }
+    if found.newton_meters >= newton_meters and found.is_clearly_permitted() { lowest.push(found) }
+  }
+
+  lowest
+}

@@ -86,6 +86,48 @@ pub fn fine(seed: u64) -> Design {
   Design { ..coarse, axes: Axes { ..coarse.axes, step_amps: draw_quantity(edit rng, 3, 100) } }
 }
 
+fn draw_between(edit rng: random.Rng, low: F64, high: F64) -> F64 {
+  low + (high - low) * rng.float()
+}
+
+fn quantity(value: F64) -> Quantity {
+  Quantity.units((value * 1e3).round().to_int() else panic("it's finite"))
+}
+
+// A hub motor with a full-size table, which reaches well into field weakening and past the peak
+// torque. One in four has equal inductances, so that many pairs make the very same torque.
+pub fn hub(seed: u64) -> Design {
+  var rng = random.new(seed)
+  pole_pairs = draw(edit rng, 10, 20)
+  milliwebers = draw_between(edit rng, 14.0, 26.0)
+  microhenries = draw_between(edit rng, 120.0, 350.0)
+  saliency = if rng.below(4) == 0 { 1.0 } else { draw_between(edit rng, 1.0, 2.0) }
+  (amps, volts) = (draw_between(edit rng, 40.0, 120.0), draw_between(edit rng, 36.0, 72.0))
+  webers = F64(pole_pairs) * milliwebers / 1e3
+  step_rpm = (10.0 * volts / webers / 255.0).ceil().to_int() else panic("it's finite")
+  step_newton_meters = quantity(2.0 * webers * amps / 255.0)
+  Design {
+    motor: Motor {
+      pole_pairs,
+      resistance_milliohms: draw_quantity(edit rng, 40_000, 150_000),
+      d_inductance_microhenries: quantity(microhenries),
+      q_inductance_microhenries: quantity(microhenries * saliency),
+      magnet_flux_milliwebers: quantity(milliwebers),
+      hysteresis_watts: draw_quantity(edit rng, 5_000, 40_000),
+      eddy_watts: draw_quantity(edit rng, 5_000, 40_000),
+      max_amps: quantity(amps),
+    },
+    battery: Battery { min_volts: quantity(volts), max_amps: quantity(0.6 * amps) },
+    axes: Axes {
+      step_rpm,
+      max_rpm: step_rpm * 255,
+      step_newton_meters,
+      max_newton_meters: step_newton_meters * 255,
+      step_amps: draw_quantity(edit rng, 4, 10),
+    },
+  }
+}
+
 // A design from anywhere in the accepted ranges, with up to this many steps of current.
 pub fn extreme(seed: u64, max_steps: Int) -> Design {
   var rng = random.new(seed)

@@ -58,7 +58,41 @@ def least_loss(motor, step, rpm, wanted):
     return least
 
 
-def check(path, shape):
+# The same for each of many speeds. The limits are multiplied out, so that most of the work is shared.
+def least_losses(motor, step, speeds, wanted):
+    reach = int(motor.max_amps / step) + 1
+    pairs = []
+    for d in (n * step for n in range(-reach, reach + 1)):
+        q = math.ceil(wanted * (1 + 1e-9) / motor.torque(d, step)) * step
+        if motor.load(0, d, q) <= 1 - 4e-7:
+            flux_squared = (motor.magnet + motor.ld * d) ** 2 + (motor.lq * q) ** 2
+            pairs.append((1.5 * motor.ohms * (d * d + q * q), flux_squared, motor.torque(d, q)))
+
+    ohms = motor.ohms
+    max_watts, max_volts_squared = motor.max_watts * (1 - 4e-7), motor.volts**2 / 3 * (1 - 4e-7)
+    for rpm in speeds:
+        shaft = math.pi * rpm / 30
+        speed_squared, iron = (shaft * motor.poles) ** 2, motor.loss(rpm, 0, 0) / motor.magnet**2
+        yield min(
+            (
+                copper + iron * flux_squared
+                for copper, flux_squared, torque in pairs
+                if copper + shaft * torque <= max_watts
+                and ohms * (copper + 2 * shaft * torque) / 1.5 + speed_squared * flux_squared
+                <= max_volts_squared
+            ),
+            default=math.inf,
+        )
+
+
+def check_every_loss(motor, step, reached):
+    for wanted, column in reached.items():
+        speeds = [rpm for rpm, _, _ in column]
+        for (rpm, d, q), least in zip(column, least_losses(motor, step, speeds, float(wanted))):
+            assert motor.loss(rpm, d, q) <= least * (1 + 1e-5) < math.inf, (rpm, wanted)
+
+
+def check(path, shape, checks_every_loss):
     subprocess.run([os.environ["PROGRAM"], path, "results"], check=True)
     design = json.loads(path.read_text(), parse_float=Fraction)
     exact, rough = Motor(design, Fraction), Motor(design, float)
@@ -68,11 +102,14 @@ def check(path, shape):
 
     step = Fraction(milliamps, 1000)
     entries = list(struct.iter_unpack("<hH", data[16:]))
+    reached = {}
     for n, (d_steps, word) in enumerate(entries):
         rpm, wanted = n // columns * step_rpm, Fraction(n % columns * millinewton_meters, 1000)
         d, q, is_marked = d_steps * step, (word & 0x7FFF) * step, word >= 0x8000
         assert exact.load(rpm, d, q) <= 1, (rpm, wanted)
         assert is_marked == (exact.torque(d, q) < wanted), (rpm, wanted)
+        if not is_marked:
+            reached.setdefault(wanted, []).append((rpm, d, q))
 
         # Looking for a better pair is slow here, so it's done for a spread of entries.
         if n % (len(entries) // 41) == 0:
@@ -83,6 +120,9 @@ def check(path, shape):
                 least = least_loss(rough, float(step), rpm, float(wanted))
                 assert rough.loss(rpm, d, q) <= least * (1 + 1e-5), (rpm, wanted)
 
+    if checks_every_loss:
+        check_every_loss(rough, float(step), reached)
 
-check(HERE.parent / "examples/commuter.json", (61, 45))
-check(HERE / "largest.json", (256, 256))
+
+check(HERE.parent / "examples/commuter.json", (61, 45), checks_every_loss=True)
+check(HERE / "largest.json", (256, 256), checks_every_loss=False)
