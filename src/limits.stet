@@ -38,6 +38,16 @@ pub spec fn spec_torque(design: Design, pair: Pair) -> Int {
   3 * design.motor.pole_pairs * (flux_d * iq - flux_q * id)
 }
 
+pub spec fn spec_speed(design: Design, rpm: Int) -> Int {
+  rpm * design.motor.pole_pairs * speed_per_rpm
+}
+
+pub spec fn spec_resistance(design: Design) -> Int {
+  design.motor.resistance_milliohms.units * nanovolt
+}
+
+pub spec fn spec_supply(design: Design) -> Int { design.battery.min_volts.units * millivolt }
+
 // The three limits, in unbounded arithmetic. An inverter can make a phase voltage of the battery's
 // over the square root of 3, and the power that it draws is 3/2 * (vd * id + vq * iq).
 pub spec fn is_within_limits(design: Design, rpm: Int, pair: Pair) -> Bool {
@@ -46,14 +56,19 @@ pub spec fn is_within_limits(design: Design, rpm: Int, pair: Pair) -> Bool {
   flux_d = design.motor.magnet_flux_milliwebers.units * 1_000_000
     + design.motor.d_inductance_microhenries.units * id
   flux_q = design.motor.q_inductance_microhenries.units * iq
-  speed = rpm * design.motor.pole_pairs * speed_per_rpm
-  vd = design.motor.resistance_milliohms.units * nanovolt * id - speed * flux_q
-  vq = design.motor.resistance_milliohms.units * nanovolt * iq + speed * flux_d
-  supply = design.battery.min_volts.units * millivolt
+  speed = spec_speed(design, rpm)
+  vd = spec_resistance(design) * id - speed * flux_q
+  vq = spec_resistance(design) * iq + speed * flux_d
+  supply = spec_supply(design)
 
   id * id + iq * iq <= design.motor.max_amps.units * design.motor.max_amps.units
     and 3 * (vd * vd + vq * vq) <= supply * supply
     and 3 * (vd * id + vq * iq) <= 2 * supply * design.battery.max_amps.units
+}
+
+// The table is for forward drive, so it may only use a pair that doesn't brake.
+pub spec fn is_usable(design: Design, rpm: Int, pair: Pair) -> Bool {
+  is_within_limits(design, rpm, pair) and spec_torque(design, pair) >= 0
 }
 
 fn milliamps(design: Design, steps: DSteps) -> Int { steps * design.axes.step_amps.units }
@@ -115,6 +130,9 @@ pub inline fn permits(design: Design, rpm: Rpm, pair: Pair) -> Bool {
   vq = resistance * iq + speed * d_flux(design, pair.d)
   supply = i128(design.battery.min_volts.units * millivolt)
 
+  prove resistance == spec_resistance(design)
+    and speed == spec_speed(design, rpm)
+    and supply == spec_supply(design)
   can_supply(supply, vd, vq)
     and 3 * (vd * id + vq * iq) <= 2 * supply * design.battery.max_amps.units
 }
