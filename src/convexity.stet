@@ -4,7 +4,7 @@
 // flux and the demand that's met, with no negative weight. A point that's between two pairs in d,
 // and is no stronger than either, costs no more than the dearer of them.
 import ./design { Design }
-import ./limits { DSteps, Pair, is_usable, spec_torque, torque_flux }
+import ./limits { DSteps, Pair, demand_met, torque_flux }
 
 // Like a pair, but its q current is the fraction `q / per`.
 pub spec data Point { d: DSteps, q: Int, per: Int }
@@ -16,8 +16,6 @@ spec fn is_cost(weights: Weights) -> Bool {
 }
 
 spec fn scaled(pair: Pair, per: Int) -> Point { Point { d: pair.d, q: pair.q * per, per } }
-
-pub spec fn demand_met(design: Design, pair: Pair) -> Int { pair.q * torque_flux(design, pair.d) }
 
 spec fn square(n: Int) -> Int { n * n }
 

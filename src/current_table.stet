@@ -5,6 +5,7 @@ import ./band { Row }
 import ./design { Design, Rpm }
 import ./grid { Grid, Region }
 import ./limits { Demand, Pair }
+import ./peaks
 
 pub data Entry { pair: Pair, is_unreachable: Bool }
 
@@ -24,6 +25,7 @@ pub type Table { pub readonly design: Design, pub readonly rows: List<Row> }
 
 pub spec fn is_sound_row(design: Design, rpm: Int, row: Row) -> Bool {
   row.reached.size <= design.axes.request_count()
+    and peaks.is_strongest(design, rpm, row.strongest.unpacked())
     and every request in 0..design.axes.request_count() {
       is_sound(design, rpm, request, entry_of(row, request))
     }
@@ -32,7 +34,7 @@ pub spec fn is_sound_row(design: Design, rpm: Int, row: Row) -> Bool {
 // An entry is within the limits and doesn't brake, and it's marked just if it falls short. It has
 // no step of q current that the request doesn't need.
 pub spec fn is_sound(design: Design, rpm: Int, request: Int, entry: Entry) -> Bool {
-  wanted = request * design.axes.step_newton_meters.units * limits.millinewton_meter
+  wanted = limits.spec_requested_torque(design, request)
   torque = limits.spec_torque(design, entry.pair)
   limits.is_within_limits(design, rpm, entry.pair)
     and torque >= 0
@@ -64,7 +66,7 @@ fn row_passes_check(design: Design, rpm: Rpm, row: Row) -> Bool {
     if not passes_check(design, rpm, request, entry_of(row, request)) { return false }
   }
 
-  true
+  peaks.passes_check(design, rpm, row.strongest.unpacked())
 }
 
 fn Table.checked(design: Design, take rows: List<Row>) -> Table {
@@ -114,6 +116,24 @@ pub proof fn is_safe_up_to_its_speed(table: Table, index: Int, request: Int, rpm
 
   row_rpm = index * table.design.axes.step_rpm
   limits.slower_is_safe(table.design, row_rpm, rpm, table.entry(index, request).pair)
+}
+
+// A request is marked just when no permitted pair gives it, and then gets the most torque that any
+// does. So the rider is never refused torque that the motor could give.
+pub proof fn marks_only_what_is_out_of_reach(table: Table, index: Int, request: Int) {
+  require 0 <= index < table.rows.size, 0 <= request < table.design.axes.request_count()
+
+  spec design = table.design
+  spec rpm = index * design.axes.step_rpm
+  spec entry = table.entry(index, request)
+  claim entry.is_unreachable
+    == not limits.can_make(design, rpm, limits.spec_requested_torque(design, request))
+  claim if entry.is_unreachable {
+    not limits.can_make(design, rpm, limits.spec_torque(design, entry.pair) + 1)
+  }
+
+  prove is_sound(design, rpm, request, entry)
+  prove peaks.is_strongest(design, rpm, table.rows[index].strongest.unpacked())
 }
 
 // A closed throttle never drives or brakes the scooter.

@@ -38,6 +38,14 @@ test "the check refuses a row that's marked too early, or is too long" {
   expect not row_passes_check(round, 0, Row { reached: List.filled(5, idle), strongest: full })
 }
 
+test "the check refuses a row that gives up on torque that the motor has" {
+  idle = PackedPair { d: 0, q: 0 }
+  half = PackedPair { d: 0, q: 10 }
+  nearly_full = PackedPair { d: 0, q: 19 }
+  expect not row_passes_check(round, 0, Row { reached: [idle], strongest: idle })
+  expect not row_passes_check(round, 0, Row { reached: [idle, half], strongest: nearly_full })
+}
+
 test "the whole table agrees with the plain version" (seed: u64, is_extreme: Bool) {
   design = samples.small(seed, is_extreme)
   rows = built.entries(design)

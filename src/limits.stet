@@ -71,6 +71,17 @@ pub spec fn is_usable(design: Design, rpm: Int, pair: Pair) -> Bool {
   is_within_limits(design, rpm, pair) and spec_torque(design, pair) >= 0
 }
 
+// Some permitted pair makes at least this torque.
+pub spec fn can_make(design: Design, rpm: Int, torque: Int) -> Bool {
+  any pair: Pair {
+    is_within_limits(design, rpm, pair) and spec_torque(design, pair) >= torque
+  }
+}
+
+pub spec fn spec_requested_torque(design: Design, request: Int) -> Int {
+  request * design.axes.step_newton_meters.units * millinewton_meter
+}
+
 fn milliamps(design: Design, steps: DSteps) -> Int { steps * design.axes.step_amps.units }
 
 // The flux along the magnets' axis, which a negative d current weakens.
@@ -89,6 +100,28 @@ pub type Demand = Int where it >= 0
 
 pub fn torque_per_demand(design: Design) -> Int {
   3 * design.motor.pole_pairs * design.axes.step_amps.units
+}
+
+pub spec fn demand_met(design: Design, pair: Pair) -> Int { pair.q * torque_flux(design, pair.d) }
+
+pub proof fn demand_orders_torque(design: Design, pair: Pair, other: Pair) {
+  claim spec_torque(design, pair) == demand_met(design, pair) * torque_per_demand(design)
+  claim (spec_torque(design, pair) <= spec_torque(design, other))
+    == (demand_met(design, pair) <= demand_met(design, other))
+
+  prove spec_torque(design, pair) == demand_met(design, pair) * torque_per_demand(design)
+  prove spec_torque(design, other) == demand_met(design, other) * torque_per_demand(design)
+
+  scaling_keeps_order(
+    demand_met(design, pair),
+    demand_met(design, other),
+    torque_per_demand(design),
+  )
+}
+
+proof fn scaling_keeps_order(a: Int, b: Int, scale: Int) {
+  require scale > 0
+  claim (a * scale <= b * scale) == (a <= b)
 }
 
 // The torque that each step of q current makes, beside this d current.
