@@ -1,14 +1,26 @@
 // Returns the highest number from 0 to `top` that passes, or none. Every number below one that
 // passes has to pass too. It starts at the top, so it's quickest when the answer is near there.
 pub fn highest_passing(top: Int, passes: fn(Int) -> Bool) -> Int? {
+  claim if result is some(n) {
+    0 <= n <= top and passes(n) and (n == top or not passes(n + 1))
+  }
+
+  claim if result is none { top < 0 or not passes(0) }
+
   var failing = top + 1, passing = top, stride = 1
   while passing >= 0 and not passes(passing) {
+    invariant passing < failing <= top + 1 and stride >= 1 and (passing >= -1 or passing == top)
+    invariant failing == top + 1 or not passes(failing)
+
     failing = passing
     passing = max(passing - stride, -1)
     stride *= 2
   }
 
   while failing - passing > 1 {
+    invariant passing < 0 or passes(passing)
+    invariant failing == top + 1 or not passes(failing)
+
     middle = passing + (failing - passing) / 2
     if passes(middle) { passing = middle } else { failing = middle }
   }

@@ -22,6 +22,13 @@ pub inline fn entry_of(row: Row, request: Size) -> Entry {
 pub type Table { pub readonly design: Design, pub readonly rows: List<Row> }
   claim 1 <= @rows.size <= 256
   claim every index, row in @rows { is_sound_row(@design, index * @design.axes.step_rpm, row) }
+  claim is_right_end(@design, @rows.size)
+
+spec fn is_right_end(design: Design, row_count: Int) -> Bool {
+  row_count == design.axes.speed_count()
+    or (row_count < design.axes.speed_count()
+      and not limits.can_make(design, row_count * design.axes.step_rpm, 0))
+}
 
 pub spec fn is_sound_row(design: Design, rpm: Int, row: Row) -> Bool {
   row.reached.size <= design.axes.request_count()
@@ -69,9 +76,19 @@ fn row_passes_check(design: Design, rpm: Rpm, row: Row) -> Bool {
   peaks.passes_check(design, rpm, row.strongest.unpacked())
 }
 
-fn Table.checked(design: Design, take rows: List<Row>) -> Table {
+fn end_passes_check(currents: Grid, row_count: Size) -> Bool {
+  claim result == is_right_end(currents.design, row_count)
+
+  axes = currents.design.axes
+  row_count == axes.speed_count()
+    or (row_count < axes.speed_count() and currents.idle_line(row_count * axes.step_rpm) is none)
+}
+
+fn Table.checked(currents: Grid, take rows: List<Row>) -> Table {
   require 1 <= rows.size <= 256
 
+  if not end_passes_check(currents, rows.size) { panic("the search ended at the wrong speed") }
+  design = currents.design
   passes = parallel.filled_by(
     rows.size,
     index => row_passes_check(design, index * design.axes.step_rpm, rows[index]),
@@ -93,7 +110,7 @@ pub fn build(currents: Grid) -> Table {
 
   var rows = List<Row>()
   for more in take bands { rows.append(more) }
-  Table.checked(design, rows)
+  Table.checked(currents, rows)
 }
 
 // Returns a band's rows, up to the last speed at which any pair is permitted.
@@ -134,6 +151,15 @@ pub proof fn marks_only_what_is_out_of_reach(table: Table, index: Int, request: 
 
   prove is_sound(design, rpm, request, entry)
   prove peaks.is_strongest(design, rpm, table.rows[index].strongest.unpacked())
+}
+
+// At any speed that the table leaves out, every pair brakes or breaks a limit.
+pub proof fn leaves_out_no_usable_speed(table: Table, index: Int) {
+  require table.rows.size <= index < table.design.axes.speed_count()
+  claim not limits.can_make(table.design, index * table.design.axes.step_rpm, 0)
+
+  step_rpm = table.design.axes.step_rpm
+  limits.less_is_easier(table.design, index * step_rpm, 0, table.rows.size * step_rpm, 0)
 }
 
 // A closed throttle never drives or brakes the scooter.

@@ -46,6 +46,11 @@ test "the check refuses a row that gives up on torque that the motor has" {
   expect not row_passes_check(round, 0, Row { reached: [idle, half], strongest: nearly_full })
 }
 
+test "the check refuses a table that ends early, or runs past max_rpm" {
+  expect end_passes_check(Grid(round), 4)
+  expect not end_passes_check(Grid(round), each(1, 3, 8))
+}
+
 test "the whole table agrees with the plain version" (seed: u64, is_extreme: Bool) {
   design = samples.small(seed, is_extreme)
   rows = built.entries(design)

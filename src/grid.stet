@@ -7,23 +7,19 @@
 // even a fractional q that makes just the torque would break a limit, or lose more than the best
 // pair so far. At a fixed torque, the loss and the share of each limit are convex functions of d.
 // They're lower at the best pair than at that line, so they only get worse beyond it.
+// convexity.stet proves that.
 import cpu/simd512
 import ./bisect
+import ./coasting
 import ./design { Design, Rpm }
 import ./estimates { Estimator, Fluxes, larger, smaller, surely_beyond, surely_within }
 import ./guesses { Lanes, lanes }
 import ./limits { DSteps, Demand, Pair }
 
-pub type Grid {
-  pub readonly design: Design,
-  reach: DSteps,  // the largest d current, of either sign, that's permitted at rest
-}
+pub type Grid { pub readonly design: Design, reach: DSteps }
+  claim coasting.is_reach(@design, @reach)
 
-pub fn Grid.new(design: Design) -> Grid {
-  top = design.motor.max_amps.units / design.axes.step_amps.units
-  reach = bisect.highest_passing(top, d => limits.permits(design, 0, Pair { d, q: 0 }))
-  Grid { design, reach: reach else panic("no current at rest is always permitted") }
-}
+pub fn Grid.new(design: Design) -> Grid { Grid { design, reach: coasting.find_reach(design) } }
 
 // The part of the grid that's permitted at one speed.
 pub type Region {
@@ -37,7 +33,7 @@ pub type Region {
 // Returns none if no pair is permitted.
 pub fn Grid.region(self, rpm: Rpm) -> Region? {
   estimator = Estimator(@design, rpm)
-  idle = try @idle_line(estimator, rpm)
+  idle = try @idle_line(rpm)
   var region = Region { design: @design, rpm, estimator, peak: 0, peak_line: idle }
 
   // Only lines whose torque flux is positive make torque.
@@ -57,18 +53,7 @@ pub fn Grid.region(self, rpm: Rpm) -> Region? {
 }
 
 // Returns a line that's permitted with no q current, if any is.
-fn Grid.idle_line(self, estimator: Estimator, rpm: Rpm) -> DSteps? {
-  // With no torque, only the voltage depends on the speed, and it's a parabola in d.
-  flux_weight = F64(estimator.voltage.flux) * 1e-24 * estimator.fluxes.d_flux_per_step
-  lowest = -flux_weight * estimator.fluxes.magnet
-    / (F64(estimator.voltage.current) + flux_weight * estimator.fluxes.d_flux_per_step)
-  below = lowest.floor().to_int_clamped(-@reach, 0)
-  for d in below..=min(below + 1, 0) {
-    if limits.permits(@design, rpm, Pair { d, q: 0 }) { return d }
-  }
-
-  none
-}
+pub fn Grid.idle_line(self, rpm: Rpm) -> DSteps? { coasting.idle_line(@design, @reach, rpm) }
 
 // A search may step off the grid, so these currents may not fit in a Pair.
 pub fn Region.permits(self, d: Int, q: Int) -> Bool {

@@ -30,7 +30,7 @@ test "a poor guess finds the same peak" (seed: u64, is_extreme: Bool, guess: DSt
   currents = Grid(design)
   for rpm in 0..=design.axes.max_rpm by design.axes.step_rpm {
     region = currents.region(rpm) else break
-    idle = currents.idle_line(region.estimator, rpm) else panic("the region has a pair")
+    idle = currents.idle_line(rpm) else panic("the region has a pair")
     var again = Region { ..region, peak: 0, peak_line: idle }
     again.find_peak(guess % (currents.reach + 1))
     expect again.peak == region.peak

@@ -84,6 +84,14 @@ pub spec fn spec_requested_torque(design: Design, request: Int) -> Int {
 
 fn milliamps(design: Design, steps: DSteps) -> Int { steps * design.axes.step_amps.units }
 
+pub inline fn phase_resistance(design: Design) -> i128 {
+  i128(design.motor.resistance_milliohms.units * nanovolt)
+}
+
+pub inline fn field_speed(design: Design, rpm: Rpm) -> i128 {
+  i128(rpm * design.motor.pole_pairs * speed_per_rpm)
+}
+
 // The flux along the magnets' axis, which a negative d current weakens.
 pub fn d_flux(design: Design, d: DSteps) -> Int {
   design.motor.magnet_flux_milliwebers.units * 1_000_000
@@ -157,8 +165,8 @@ pub inline fn permits(design: Design, rpm: Rpm, pair: Pair) -> Bool {
   max_current = design.motor.max_amps.units
   if id * id + iq * iq > max_current * max_current { return false }
 
-  resistance = i128(design.motor.resistance_milliohms.units * nanovolt)
-  speed = i128(rpm * design.motor.pole_pairs * speed_per_rpm)
+  resistance = phase_resistance(design)
+  speed = field_speed(design, rpm)
   vd = resistance * id - speed * (design.motor.q_inductance_microhenries.units * iq)
   vq = resistance * iq + speed * d_flux(design, pair.d)
   supply = i128(design.battery.min_volts.units * millivolt)
@@ -202,6 +210,17 @@ pub proof fn slower_is_safe(design: Design, rpm: Int, slower: Int, pair: Pair) {
   slow = slower * design.motor.pole_pairs * speed_per_rpm
   fast = rpm * design.motor.pole_pairs * speed_per_rpm
   demand_grows_with_speed(resistance, id, iq, flux_d, flux_q, slow, fast)
+}
+
+pub proof fn less_is_easier(design: Design, rpm: Int, wanted: Int, slower: Int, weaker: Int) {
+  require 0 <= slower <= rpm, 0 <= weaker <= wanted
+  claim if can_make(design, rpm, wanted) { can_make(design, slower, weaker) }
+
+  prove every pair: Pair {
+    if is_usable(design, rpm, pair) { is_within_limits(design, slower, pair) }
+  } by {
+    slower_is_safe(design, rpm, slower, pair)
+  }
 }
 
 // Both the squared voltage and the power are polynomials in the speed, with no negative term.
