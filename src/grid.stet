@@ -32,6 +32,8 @@ pub type Region {
 
 // Returns none if no pair is permitted.
 pub fn Grid.region(self, rpm: Rpm) -> Region? {
+  claim (result is none) == not limits.can_make(@design, rpm, 0)
+
   estimator = Estimator(@design, rpm)
   idle = try @idle_line(rpm)
   var region = Region { design: @design, rpm, estimator, peak: 0, peak_line: idle }
@@ -54,6 +56,13 @@ pub fn Grid.region(self, rpm: Rpm) -> Region? {
 
 // Returns a line that's permitted with no q current, if any is.
 pub fn Grid.idle_line(self, rpm: Rpm) -> DSteps? { coasting.idle_line(@design, @reach, rpm) }
+
+pub fn Region.peak_pair(self) -> Pair {
+  Pair {
+    d: @peak_line,
+    q: if @peak == 0 { 0 } else { @peak / limits.torque_flux(@design, @peak_line) },
+  }
+}
 
 // A search may step off the grid, so these currents may not fit in a Pair.
 pub fn Region.permits(self, d: Int, q: Int) -> Bool {

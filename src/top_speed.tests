@@ -1,5 +1,6 @@
 import ./built
 import ./design { Axes, Design }
+import ./every_line
 import ./plain
 import ./samples { round, round_axes }
 
@@ -29,6 +30,26 @@ test "the plain version makes each torque at its top speed, and not 1 rpm faster
     if too_fast <= design.axes.max_rpm {
       expect plain.least_loss(plain.permitted_points(design, too_fast), wanted) is none
     }
+  }
+}
+
+test "on a fine grid, some line makes a torque at its top speed, and none 1 rpm faster" (
+  seed: u64,
+  is_extreme: Bool,
+  column: u8,
+) {
+  design = if is_extreme { samples.extreme(seed, 32_767) } else { samples.hub(seed) }
+  request = column % design.axes.request_count()
+  wanted = F64(design.axes.step_newton_meters) * F64(request)
+  top = curve(Grid(design))[request]
+  if top is some(rpm) {
+    expect every_line.most_efficient(design, rpm, limits.requested_torque(design, request))
+      is not none
+  }
+
+  too_fast = (top else -1) + 1
+  if too_fast <= design.axes.max_rpm {
+    expect plain.lowest_points(design, too_fast, wanted * (1.0 + 1e-9)).is_empty()
   }
 }
 
