@@ -9,7 +9,7 @@ import ./design { Design, Rpm }
 import ./limits
 
 // An estimate is trusted only if it's further than this share from what it's compared with. That's
-// over 30 roundings.
+// over 30 roundings. rounding.stet and estimates.tests hold the estimates to it.
 const margin: F32 = 2e-6
 pub const surely_within: F32 = 1.0 - margin
 pub const surely_beyond: F32 = 1.0 + margin

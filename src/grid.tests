@@ -52,6 +52,19 @@ test "a candidate's q is exact, even a hair from a step" (seed: u64, d: DSteps, 
   expect candidate(estimator, Target(met + 1), F32(line)).q == F32(q + 1)
 }
 
+test "a permitted pair never makes its own line hopeless" (seed: u64, is_extreme: Bool) {
+  design = if is_extreme { samples.extreme(seed, 32_767) } else { samples.hub(seed) }
+  currents = Grid(design)
+  for rpm in 0..=design.axes.max_rpm by design.axes.step_rpm {
+    // The strongest pair is as near to a limit as any, and its loss ties with its line's.
+    region = currents.region(rpm) else break
+    d = F32(region.peak_line)
+    found = candidate(region.estimator, Target(region.peak), d)
+    expect found.load <= surely_beyond
+    expect not is_hopeless(region.estimator, F32(region.peak), d, found.loss)
+  }
+}
+
 test "the d flux is the exact one's, to the last bit" (seed: u64, d: DSteps) {
   design = samples.extreme(seed, 32_767)
   line = d % (Grid(design).reach + 1)
