@@ -10,7 +10,6 @@ pub fn highest_passing(top: Int, passes: fn(Int) -> Bool) -> Int? {
   var failing = top + 1, passing = top, stride = 1
   while passing >= 0 and not passes(passing) {
     invariant passing < failing <= top + 1 and stride >= 1 and (passing >= -1 or passing == top)
-    invariant failing == top + 1 or not passes(failing)
 
     failing = passing
     passing = max(passing - stride, -1)
@@ -18,7 +17,6 @@ pub fn highest_passing(top: Int, passes: fn(Int) -> Bool) -> Int? {
   }
 
   while failing - passing > 1 {
-    invariant passing < 0 or passes(passing)
     invariant failing == top + 1 or not passes(failing)
 
     middle = passing + (failing - passing) / 2

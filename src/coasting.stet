@@ -20,8 +20,6 @@ pub fn find_reach(design: Design) -> DSteps {
   found =
     bisect.highest_passing(max_current_steps, d => limits.permits(design, 0, Pair { d, q: 0 }))
   reach = found else panic("no current at rest is always permitted")
-  prove can_coast(design, 0, reach)
-  prove reach == max_current_steps or not can_coast(design, 0, reach + 1)
   prove every d: DSteps { can_coast(design, 0, d) == (-reach <= d <= reach) } by {
     if -reach <= d <= reach {
       less_is_permitted_at_rest(design, d, reach)
@@ -46,11 +44,9 @@ pub fn idle_line(design: Design, reach: DSteps, rpm: Rpm) -> DSteps? {
   above = Int((lowest + 1).clamp(-reach, 0))
   if limits.permits(design, rpm, Pair { d: above, q: 0 }) { return above }
 
-  prove not can_coast(design, rpm, below) and not can_coast(design, rpm, above)
   prove every pair: Pair { not limits.is_usable(design, rpm, pair) } by {
     if limits.is_usable(design, rpm, pair) {
       usable_line_coasts(design, rpm, pair)
-      prove -reach <= pair.d <= reach
       if pair.d <= lowest {
         downhill_coasts(design, rpm, pair.d, below)
       } else {
@@ -103,8 +99,6 @@ proof fn less_is_permitted_at_rest(design: Design, d: DSteps, more: DSteps) {
   require d.abs() <= more.abs(), can_coast(design, 0, more)
   claim can_coast(design, 0, d)
 
-  prove can_coast(design, 0, -more)
-
   convexity.between_is_permitted(
     design,
     0,
@@ -155,8 +149,4 @@ proof fn voltage_falls(r: Int, speed: Int, magnet: Int, ld: Int, from: Int, to: 
 
   prove (from - to) * slope >= 0
   prove squared_voltage(r, speed, 0, ld, from - to) >= 0
-  prove squared_voltage(r, speed, magnet, ld, from)
-    == squared_voltage(r, speed, magnet, ld, to)
-      + 2 * (from - to) * slope
-      + squared_voltage(r, speed, 0, ld, from - to)
 }

@@ -15,6 +15,7 @@ spec fn is_cost(weights: Weights) -> Bool {
   weights.current >= 0 and weights.flux >= 0 and weights.demand >= 0
 }
 
+// The same currents, with q written as a fraction over `per`.
 spec fn scaled(pair: Pair, per: Int) -> Point { Point { d: pair.d, q: pair.q * per, per } }
 
 spec fn square(n: Int) -> Int { n * n }
@@ -53,7 +54,6 @@ proof fn square_is_convex(a: Int, b: Int, left: Int, middle: Int, right: Int) {
 
   mul_nonnegative(a, square(left - middle))
   mul_nonnegative(b, square(right - middle))
-  prove middle * (a * left + b * right - (a + b) * middle) >= 0
 }
 
 // The curve of one torque is a hyperbola, and any stronger pair is above its tangent.
@@ -61,19 +61,8 @@ proof fn is_above_tangent(q: Int, flux: Int, other_q: Int, other_flux: Int) {
   require q > 0, flux > 0, other_q >= 0, q * flux <= other_q * other_flux
   claim 2 * q * flux <= other_q * flux + q * other_flux
 
-  prove other_flux > 0
-
-  sum = other_q * flux + q * other_flux
-  prove sum >= 0
+  // The mean of the two terms is at least their geometric mean.
   prove square(other_q * flux - q * other_flux) >= 0
-  mul_monotonic(q * flux, other_q * other_flux, q * flux)
-  prove square(2 * q * flux) <= square(sum)
-  root_is_monotonic(2 * q * flux, sum)
-}
-
-proof fn root_is_monotonic(x: Int, y: Int) {
-  require y >= 0, square(x) <= square(y)
-  claim x <= y
 }
 
 proof fn q_is_convex(
@@ -94,10 +83,6 @@ proof fn q_is_convex(
   if q > 0 {
     is_above_tangent(q, flux, left_q, left_flux)
     is_above_tangent(q, flux, right_q, right_flux)
-    mul_monotonic(2 * q * flux, left_q * flux + q * left_flux, a)
-    mul_monotonic(2 * q * flux, right_q * flux + q * right_flux, b)
-    prove q * ((a + b) * flux) == q * (a * left_flux + b * right_flux)
-    prove (a * left_q + b * right_q - (a + b) * q) * flux >= 0
   }
 }
 
@@ -157,8 +142,6 @@ proof fn parts_are_convex(design: Design, a: Int, b: Int, left: Pair, point: Poi
     limits.d_flux(design, right.d),
     per,
   )
-  mul_monotonic(point.q * torque_flux(design, point.d), per * demand_met(design, left), per * a)
-  mul_monotonic(point.q * torque_flux(design, point.d), per * demand_met(design, right), per * b)
 }
 
 proof fn scaled_square_is_convex(a: Int, b: Int, left: Int, middle: Int, right: Int, scale: Int) {
@@ -166,15 +149,12 @@ proof fn scaled_square_is_convex(a: Int, b: Int, left: Int, middle: Int, right: 
   require middle >= 0 or (a + b) * middle == a * left + b * right
   claim is_under_chord(a, b, square(scale * left), square(scale * middle), square(scale * right))
 
-  scaling_keeps_chord(a, b, left, middle, right, scale)
   square_is_convex(a, b, scale * left, scale * middle, scale * right)
 }
 
 proof fn scaling_keeps_chord(a: Int, b: Int, left: Int, middle: Int, right: Int, scale: Int) {
   require scale >= 0, is_under_chord(a, b, left, middle, right)
   claim is_under_chord(a, b, scale * left, scale * middle, scale * right)
-
-  mul_monotonic((a + b) * middle, a * left + b * right, scale)
 }
 
 proof fn fluxes_are_linear(
@@ -356,8 +336,6 @@ proof fn between_is_under(
   between_is_no_dearer(design, weights, left, point, right)
   cost_scales(design, weights, left, point.per)
   cost_scales(design, weights, right, point.per)
-  mul_monotonic(cost(design, weights, scaled(left, 1)), most, square(point.per))
-  mul_monotonic(cost(design, weights, scaled(right, 1)), most, square(point.per))
 }
 
 proof fn between_keeps(

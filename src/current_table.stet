@@ -149,7 +149,6 @@ pub proof fn marks_only_what_is_out_of_reach(table: Table, index: Int, request: 
     not limits.can_make(design, rpm, limits.spec_torque(design, entry.pair) + 1)
   }
 
-  prove is_sound(design, rpm, request, entry)
   prove peaks.is_strongest(design, rpm, table.rows[index].strongest.unpacked())
 }
 

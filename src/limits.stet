@@ -117,19 +117,7 @@ pub proof fn demand_orders_torque(design: Design, pair: Pair, other: Pair) {
   claim (spec_torque(design, pair) <= spec_torque(design, other))
     == (demand_met(design, pair) <= demand_met(design, other))
 
-  prove spec_torque(design, pair) == demand_met(design, pair) * torque_per_demand(design)
   prove spec_torque(design, other) == demand_met(design, other) * torque_per_demand(design)
-
-  scaling_keeps_order(
-    demand_met(design, pair),
-    demand_met(design, other),
-    torque_per_demand(design),
-  )
-}
-
-proof fn scaling_keeps_order(a: Int, b: Int, scale: Int) {
-  require scale > 0
-  claim (a * scale <= b * scale) == (a <= b)
 }
 
 // The torque that each step of q current makes, beside this d current.

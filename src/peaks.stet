@@ -130,9 +130,7 @@ proof fn nothing_beats_on_line(design: Design, rpm: Rpm, peak: Demand, level: Pa
     if beats(design, rpm, rival, peak) {
       flux = limits.torque_flux(design, level.d)
       prove rival.q * flux > peak
-      prove flux > 0
       prove rival.q > level.q
-      mul_monotonic(level.q + 1, rival.q, flux)
       convexity.between_is_permitted(design, rpm, rival, Pair { d: level.d, q: level.q + 1 }, rival)
     }
   }

@@ -57,7 +57,6 @@ fn narrow(currents: Grid, torques: [i128], edit tops: [Int?], slow: Int, fast: I
   middle = slow + (fast - slow) / 2
   peak = checked_peak(currents, middle)
   met = torques.partition_point(torque => torque <= peak)
-  prove every i in 0..torques.size { can_make(design, middle, torques[i]) == (i < met) }
   narrow(currents, torques[..met], edit tops[..met], middle, fast)
   narrow(currents, torques[met..], edit tops[met..], slow, middle)
 }
@@ -74,6 +73,8 @@ proof fn bracket_closes(design: Design, torque: Int, slow: Int, top: Int?) {
   require (top else -1) == slow, (top is none) == (slow < 0)
   claim is_top_speed(design, torque, top)
 
+  // What's possible at `slow` is possible below it, and what isn't at the next rpm isn't above
+  // that.
   prove every rpm in 0..=design.axes.max_rpm { can_make(design, rpm, torque) == (rpm <= slow) } by {
     if rpm <= slow {
       limits.less_is_easier(design, slow, torque, rpm, torque)
