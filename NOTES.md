@@ -4,7 +4,8 @@
 - **Should the table cover braking?** SPEC.md gives no charging limits, so it covers forward drive
   only, from no torque upward.
 - **What if no currents are permitted at a speed?** Any entry there would break a limit, so the
-  table ends at the last speed that has a permitted pair, and the command says so.
+  table ends at the last speed that has a permitted pair, and the command says so. A pair that
+  brakes doesn't count, even if it's within the limits.
 - **Is a request for torque at the shaft?** It's taken as the torque that the currents make. Iron
   loss drags on the rotor, so it lowers the efficiency and leaves the shaft a little less.
 - **Does every point of the grid have to be calculated?** The search gives the answer for the whole

@@ -71,35 +71,54 @@ says why). A pair that's too near a limit for floats to tell is settled in exact
 
 Over half of the sweep's time goes to writing and syncing the files, and it takes about 4% longer
 without AVX-512. A motor whose loss hardly changes with its d current has many more pairs to compare.
-The slowest one found takes 0.5 s.
+The slowest one found takes 0.6 s.
 
 ## What's proved, checked and tested
-**Checked on every run,** in exact integers, before anything is written. A failure would stop the
-program.
+The vector search isn't proved. It proposes pairs, and checks in exact integers accept them or stop
+the program. The checks are proved, and that the search always passes them is only tested. "Exact"
+means by the motor's equations with pi rounded up to 355/113, for the pairs that a table could hold.
+
+**Checked on every run,** before anything is written:
 - Every entry is within the motor's current limit and the battery's current and voltage limits.
-- An entry is marked just when its torque is below the request.
+- An entry is marked just when no permitted pair reaches its request.
+- No permitted pair gives more torque than a marked entry.
 - No entry brakes, or has a step of q current that its request doesn't need.
+- The table ends before `max_rpm` only where every pair brakes or breaks a limit.
+
+The pair that makes each torque at its top speed is checked too, and so is the peak torque 1 rpm
+faster. That's done before top_speed.csv and table.bin are replaced.
 
 **Proved:**
-- No table can be made without passing that check, and the check computes the motor's equations
-  exactly, with pi rounded up to 355/113. Its test of the limits can't overflow.
+- No table can be made without passing those checks, and they decide exactly. The test of the
+  limits can't overflow.
 - Each entry is also within the limits at every lower rpm, and a request for no torque makes none.
-- The encoded table has the header's numbers and just those entries, laid out as above.
+- The motor can make each torque at every whole rpm up to its top speed, and at no faster one up to
+  `max_rpm`. Writing those speeds as CSV is only tested.
+- The encoded table has the header's numbers and just those entries, laid out as above. Saving those
+  bytes is only tested.
 
-**Only tested,** against a plain version that visits every pair in 64-bit floats, on generated
-motors from across the ranges:
-- The losses are the least possible, within 0.001%.
-- No permitted pair reaches a marked request, or gives more torque than its entry.
-- The top speeds are right to the rpm, and the table ends only where nothing is permitted.
+**Proved in part:** that the search may stop where it does.
+- In exact arithmetic, once a d current breaks a limit or loses more than the best pair, even with a
+  fractional q, no pair beyond it can win ([src/convexity.stet](src/convexity.stet)). That the loops
+  follow this rule is only tested.
+- The 32-bit sums for the loss and the limits are well within the search's margin of the same sums in
+  64 bits ([src/rounding.stet](src/rounding.stet)). The range and the rounding of their inputs are
+  only tested, by holding whole estimates to half of the margin.
+
+**Only tested,** against a plain version in 64-bit floats that shares no code with the program, on
+generated motors from across the ranges:
+- The losses are the least possible, within 0.001%. Nothing checks this on a run. On coarse grids
+  the plain version visits every pair. On fine ones, and for sampled entries of full-size tables, it
+  tries every d current.
 - The equations are the textbook's, and the reported losses and efficiencies follow them.
 
 The rest is only tested too:
-- The search skips no winner. On fine grids as well, it picks the very pairs that a search of every
-  d current does.
+- The search ends, and picks the very pairs that a search of every d current does, ties included.
 - The CSV files are byte for byte what plain formatting writes.
 - The design is read or refused as above.
 - After a simulated kill, power cut or disk failure, each file is whole, and table.bin is never newer
-  than the other three.
+  than the other three, even on a disk that keeps a later rename and loses an earlier one.
 
-A script reads the built program's table.bin, at the largest size, and checks every entry's limits
-and mark in exact fractions.
+A script reads the built program's table.bin, for the example and at the largest size, and checks
+every entry's limits and mark in exact fractions. It also tries every d current for a lower loss, for
+each entry that the example reaches and for a spread of the largest table's.
