@@ -1,4 +1,5 @@
 // These tests run the real main on a simulated machine.
+import io
 import json
 import server/scenarios {
   CommandResult, check_concurrent, main_host, power_loss, read_file, read_file_bytes, run_command,
@@ -117,6 +118,32 @@ test "whichever renames outlast a power cut, table.bin is never newer than its r
       for index, file in found { expect file == before[index] or file == after[index] }
       if found[3] == after[3] { expect found == after }
     }
+  })
+}
+
+// As `mv out kept; mkdir out` does.
+fn move_aside() {
+  io.rename("out", "kept") catch e { panic("{e}") }
+  io.make_folders("out") catch e { panic("{e}") }
+}
+
+test "whenever the folder is moved aside, a run's files stay together" with scenarios {
+  operation = each(1..=max_file_operations)
+  with_tool(() => {
+    expect run_command("other.json expected").exit_code == 0
+    expect run_command("round.json out").exit_code == 0
+    (before, after, nothing) = (files_in("out"), files_in("expected"), files_in("nowhere"))
+
+    (result, moved) = sim.pause_at_file_operation(
+      operation,
+      1m,
+      () => run_command("other.json out"),
+      _ => main_host().run_function(() => move_aside()),
+    )
+    if moved is none { return }
+    found = (files_in("kept"), files_in("out"))
+    expect result.exit_code == 0
+    expect found == (after, nothing) or found == (before, after)
   })
 }
 
