@@ -46,6 +46,19 @@ fn write_and_sync(output: Output, table: Table, file: FileId, name: Path) {
 
 // The folder has to exist.
 pub fn save(table: Table, path: Path, design_file: Path) {
+  // The path may lead somewhere else at any moment. So it's opened once, and whatever locks or
+  // writes goes through that handle.
+  claim io.Folder.open_to_edit.calls.size <= 1
+  claim never uses files except [
+    io.is_same_file,
+    io.Folder.open_to_edit,
+    io.Folder.lock,
+    io.Folder.sync,
+    file_changes.with_uncommitted_file_in,
+    file_changes.PendingFile.commit_unsynced,
+    write_and_sync,
+  ]
+
   // Two runs at once would otherwise leave some files from each.
   _lock = io.lock("{path}/")
   for output in Output.all {
