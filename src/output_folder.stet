@@ -59,8 +59,6 @@ pub fn save(table: Table, path: Path, design_file: Path) {
     write_and_sync,
   ]
 
-  // Two runs at once would otherwise leave some files from each.
-  _lock = io.lock("{path}/")
   for output in Output.all {
     if io.is_same_file("{path}/{output.file_name}", design_file) {
       fail WouldOverwriteDesign { file_name: output.file_name }
@@ -68,20 +66,18 @@ pub fn save(table: Table, path: Path, design_file: Path) {
   }
 
   folder = io.Folder.open_to_edit(path)
+
+  // Two runs at once would otherwise leave some files from each.
+  _lock = folder.lock()
   file_changes.with_uncommitted_file_in(folder, Output.controller.file_name, save_options, last => {
     controller_file = last.file
     _ = cores.map(Output.all, output => {
       name: Path = "{path}/{output.file_name}"
       if output is :controller { return write_and_sync(output, table, controller_file, name) }
-      file_changes.with_uncommitted_file_in(
-        io.Folder.open_to_edit(path),
-        output.file_name,
-        save_options,
-        report => {
-          write_and_sync(output, table, report.file, name)
-          report.commit_unsynced()
-        },
-      )
+      file_changes.with_uncommitted_file_in(folder, output.file_name, save_options, report => {
+        write_and_sync(output, table, report.file, name)
+        report.commit_unsynced()
+      })
     })
 
     // The controller's file is replaced only when the reports' names are durable, so neither a
