@@ -1,4 +1,5 @@
 // These tests run the real main on a simulated machine.
+import file_details
 import io
 import json
 import server/scenarios {
@@ -156,6 +157,33 @@ test "a full disk leaves the old files" with scenarios {
     set_disk_fault(:ok)
     expect files_in("out") == before
   })
+}
+
+// The cores may get to their files in any order.
+fn expect_failure_to_keep_old_files(spoil: fn()) {
+  with_tool(() => {
+    expect run_command("round.json out").exit_code == 0
+    before = files_in("out")
+    spoil()
+    simulate(only: [], () => { expect run_command("other.json out").exit_code == 3 })
+    expect files_in("out") == before
+  })
+}
+
+test "a disk with room for only some of the new files keeps all the old ones" with scenarios {
+  free_bytes = each(200, 600, 2_400, 2_800)  // They take 2,810, and table.csv is 2,243 of that.
+  expect_failure_to_keep_old_files(() => {
+    main_host().edit_disk((edit disk) => { disk.free_bytes = free_bytes })
+  })
+}
+
+fn make_read_only(name: Str) {
+  file_details.chmod("out/{name}", 0o444) catch e { panic("{e}") }
+}
+
+test "if any file is read-only, none is replaced" with scenarios {
+  name = each(file_names)
+  expect_failure_to_keep_old_files(() => main_host().run_function(() => make_read_only(name)))
 }
 
 // Each mistake is one replacement in a good design.
