@@ -122,6 +122,32 @@ test "whichever renames outlast a power cut, table.bin is never newer than its r
   })
 }
 
+// So whatever stops a run while it's making a file, be it a failure, a kill or a failed check, the
+// old results are all still there.
+test "no file is replaced until all four new ones are written" with scenarios {
+  operation = each(1..=max_file_operations)
+  with_tool(() => {
+    expect run_command("round.json out").exit_code == 0
+    before = files_in("out")
+
+    (result, paused) = simulate(
+      only: [],
+      () => sim.pause_at_file_operation(
+        operation,
+        1m,
+        () => run_command("other.json out"),
+        _ => main_host().edit_disk((edit disk) => copy disk.files),
+      ),
+    )
+    expect result.exit_code == 0
+    files = paused else return
+    if file_names.map(name => copy files.get("out/{name}")) == before { return }
+
+    // Each may still have its temporary name.
+    for new_file in files_in("out") { expect files.any((_, contents) => new_file == contents) }
+  })
+}
+
 // As `mv out kept; mkdir out` does.
 fn move_aside() {
   io.rename("out", "kept") catch e { panic("{e}") }
