@@ -11,6 +11,9 @@
 - **Does every point of the grid have to be calculated?** The search gives the answer for the whole
   grid, but skips points that can't win, which is nearly all of them. Only the plain version visits
   them all.
+- **Do the four files have to change in one step?** They're renamed one after another. A kill, a
+  power cut or a disk error just then can leave new CSV files beside the old table.bin, until the
+  next run. To prevent that, each run would need a new folder, or readers would have to use a journal.
 
 ## Rules that must always hold
 1. No entry, as the integers that my controller reads, exceeds the motor's current, the battery's
@@ -35,5 +38,7 @@
 - A design with an unknown field, or a number that would have to be rounded, is refused.
 - The output folder is made if it's missing, and the four files in it are replaced, unless one of
   them is the design. Two runs into one folder take turns.
-- Each file is replaced whole, and table.bin last. The CSV files are replaced in no fixed order, so
-  a run that fails partway may leave any of them new beside the old table.bin.
+- If the folder is moved during a run, the four files stay together.
+- No file is replaced until all four new ones are written, so a full disk or a read-only file leaves
+  the old results as they were. Each is then replaced whole, and table.bin last.
+- An output file that's a symbolic link is refused. The folder may be one.

@@ -78,15 +78,13 @@ The vector search isn't proved. It proposes pairs, and checks in exact integers 
 the program. The checks are proved, and that the search always passes them is only tested. "Exact"
 means by the motor's equations with pi rounded up to 355/113, for the pairs that a table could hold.
 
-**Checked on every run,** before anything is written:
+**Checked on every run,** before any file is replaced:
 - Every entry is within the motor's current limit and the battery's current and voltage limits.
 - An entry is marked just when no permitted pair reaches its request.
 - No permitted pair gives more torque than a marked entry.
 - No entry brakes, or has a step of q current that its request doesn't need.
 - The table ends before `max_rpm` only where every pair brakes or breaks a limit.
-
-The pair that makes each torque at its top speed is checked too, and so is the peak torque 1 rpm
-faster. That's done before top_speed.csv and table.bin are replaced.
+- A permitted pair makes each torque at its top speed, and none does 1 rpm faster, up to `max_rpm`.
 
 **Proved:**
 - No table can be made without passing those checks, and they decide exactly. The test of the
@@ -116,6 +114,8 @@ The rest is only tested too:
 - The search ends, and picks the very pairs that a search of every d current does, ties included.
 - The CSV files are byte for byte what plain formatting writes.
 - The design is read or refused as above.
+- A run that can't write one of the four files replaces none. They stay together if the folder is
+  moved, or if two runs share it.
 - After a simulated kill, power cut or disk failure, each file is whole, and table.bin is never newer
   than the other three, even on a disk that keeps a later rename and loses an earlier one.
 

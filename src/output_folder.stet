@@ -44,8 +44,22 @@ fn write_and_sync(output: Output, table: Table, file: FileId, name: Path) {
   if Disk.sync(file, true) is :failed(reason) { fail io.error(name, reason) }
 }
 
+// The files are in Output's order.
+fn write_all(table: Table, path: Path, files: [FileId; 4]) {
+  _ = cores.map(Output.all, output => {
+    write_and_sync(output, table, files[Int(output)], "{path}/{output.file_name}")
+  })
+}
+
+fn with_draft(folder: io.Folder, output: Output, work: fn(PendingFile) fails io.Error) {
+  file_changes.with_uncommitted_file_in(folder, output.file_name, save_options, work)
+}
+
 // The folder has to exist.
 pub fn save(table: Table, path: Path, design_file: Path) {
+  // A run that can't write one file replaces none.
+  claim before PendingFile.commit_unsynced(_) { write_all returned _ }
+
   // The path may lead somewhere else at any moment. So it's opened once, and whatever locks or
   // writes goes through that handle.
   claim io.Folder.open_to_edit.calls.size <= 1
@@ -69,21 +83,22 @@ pub fn save(table: Table, path: Path, design_file: Path) {
 
   // Two runs at once would otherwise leave some files from each.
   _lock = folder.lock()
-  file_changes.with_uncommitted_file_in(folder, Output.controller.file_name, save_options, last => {
-    controller_file = last.file
-    _ = cores.map(Output.all, output => {
-      name: Path = "{path}/{output.file_name}"
-      if output is :controller { return write_and_sync(output, table, controller_file, name) }
-      file_changes.with_uncommitted_file_in(folder, output.file_name, save_options, report => {
-        write_and_sync(output, table, report.file, name)
-        report.commit_unsynced()
+  with_draft(folder, :entries, entries => {
+    with_draft(folder, :efficiency, efficiency => {
+      with_draft(folder, :top_speeds, top_speeds => {
+        with_draft(folder, :controller, controller => {
+          write_all(table, path, [entries.file, efficiency.file, top_speeds.file, controller.file])
+          entries.commit_unsynced()
+          efficiency.commit_unsynced()
+          top_speeds.commit_unsynced()
+
+          // The controller's file is replaced only when the reports' names are durable, so neither
+          // a failure nor a power cut leaves it without them.
+          folder.sync()
+          controller.commit_unsynced()
+          folder.sync()
+        })
       })
     })
-
-    // The controller's file is replaced only when the reports' names are durable, so neither a
-    // failure nor a power cut leaves it without them.
-    folder.sync()
-    last.commit_unsynced()
-    folder.sync()
   })
 }
