@@ -86,6 +86,7 @@ fn end_passes_check(currents: Grid, row_count: Size) -> Bool {
 
 fn Table.checked(currents: Grid, take rows: List<Row>) -> Table {
   require 1 <= rows.size <= 256
+  claim result.design == currents.design
 
   if not end_passes_check(currents, rows.size) { panic("the search ended at the wrong speed") }
   design = currents.design
@@ -101,6 +102,8 @@ fn Table.checked(currents: Grid, take rows: List<Row>) -> Table {
 pub fn Table.entry(self, index: Size, request: Size) -> Entry { entry_of(@rows[index], request) }
 
 pub fn build(currents: Grid) -> Table {
+  claim result.design == currents.design
+
   design = currents.design
   demands = limits.requested_demands(design)
   bands = parallel.filled_by(

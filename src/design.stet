@@ -61,6 +61,14 @@ fn is_whole_axis(end: Int, step: Int) -> Bool {
 // A misspelled name is refused, and so is a number that would have to be rounded.
 pub fn parse(source: [u8]) -> Design { json.decode_strict<Design>(source) }
 
-pub fn Axes.speed_count(self) -> Int { @max_rpm / @step_rpm + 1 }
+pub fn Axes.speed_count(self) -> Int {
+  claim (result - 1) * @step_rpm == @max_rpm
 
-pub fn Axes.request_count(self) -> Int { @max_newton_meters.units / @step_newton_meters.units + 1 }
+  @max_rpm / @step_rpm + 1
+}
+
+pub fn Axes.request_count(self) -> Int {
+  claim (result - 1) * @step_newton_meters.units == @max_newton_meters.units
+
+  @max_newton_meters.units / @step_newton_meters.units + 1
+}

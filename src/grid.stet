@@ -19,7 +19,11 @@ import ./limits { DSteps, Demand, Pair }
 pub type Grid { pub readonly design: Design, reach: DSteps }
   claim coasting.is_reach(@design, @reach)
 
-pub fn Grid.new(design: Design) -> Grid { Grid { design, reach: coasting.find_reach(design) } }
+pub fn Grid.new(design: Design) -> Grid {
+  claim result.design == design
+
+  Grid { design, reach: coasting.find_reach(design) }
+}
 
 // The part of the grid that's permitted at one speed.
 pub type Region {

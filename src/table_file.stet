@@ -40,6 +40,7 @@ pub fn encode(table: Table) -> List<u8> {
 
 fn header(table: Table) -> List<u8> {
   claim result.size == header_size
+  claim result[..4] == "SCT1".bytes
   claim result.le16(4) == u16.of(table.rows.size)
   claim result.le16(6) == u16.of(table.design.axes.request_count())
   claim result.le16(8) == u16.of(table.design.axes.step_amps.units)
