@@ -7,7 +7,13 @@
   table ends at the last speed that has a permitted pair, and the command says so. A pair that
   brakes doesn't count, even if it's within the limits.
 - **Is a request for torque at the shaft?** It's taken as the torque that the currents make. Iron
-  loss drags on the rotor, so it lowers the efficiency and leaves the shaft a little less.
+  loss drags on the rotor, so it lowers the efficiency and leaves the shaft less. At 1,500 rpm the
+  example's shaft gets 0.39 Nm for a request of 0.5, and drags by 0.11 Nm with the throttle closed.
+- **Will the controller blend entries?** The table is only for looking one up. Halfway between two
+  of the example's rows, a blend is up to 0.02% over the voltage limit and 0.03% over the battery's
+  current. A controller that blends needs headroom in the design's limits.
+- **Is it enough that the least loss is only tested?** Each run checks the limits and the marks, but
+  not the losses. A check like the peak's would stop a wasteful entry, and make every run slower.
 - **Does every point of the grid have to be calculated?** The search gives the answer for the whole
   grid, but skips points that can't win, which is nearly all of them. Only the plain version visits
   them all.

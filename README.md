@@ -71,12 +71,13 @@ says why). A pair that's too near a limit for floats to tell is settled in exact
 
 Over half of the sweep's time goes to writing and syncing the files, and it takes about 4% longer
 without AVX-512. A motor whose loss hardly changes with its d current has many more pairs to compare.
-The slowest one found takes 0.6 s.
+The slowest one found takes 1.4 s.
 
 ## What's proved, checked and tested
 The vector search isn't proved. It proposes pairs, and checks in exact integers accept them or stop
 the program. The checks are proved, and that the search always passes them is only tested. "Exact"
 means by the motor's equations with pi rounded up to 355/113, for the pairs that a table could hold.
+"Torque" is what the currents make, before iron loss takes its share from the shaft.
 
 **Checked on every run,** before any file is replaced:
 - Every entry is within the motor's current limit and the battery's current and voltage limits.
@@ -87,8 +88,8 @@ means by the motor's equations with pi rounded up to 355/113, for the pairs that
 - A permitted pair makes each torque at its top speed, and none does 1 rpm faster, up to `max_rpm`.
 
 **Proved:**
-- No table can be made without passing those checks, and they decide exactly. The test of the
-  limits can't overflow.
+- No table or top speed can be made without passing those checks, and they decide exactly. The test
+  of the limits can't overflow.
 - Each entry is also within the limits at every lower rpm, and a request for no torque makes none.
 - The motor can make each torque at every whole rpm up to its top speed, and at no faster one up to
   `max_rpm`. Writing those speeds as CSV is only tested.
