@@ -19,7 +19,7 @@
   them all.
 - **Do the four files have to change in one step?** They're renamed one after another. A kill, a
   power cut or a disk error just then can leave new CSV files beside the old table.bin, until the
-  next run. To prevent that, each run would need a new folder, or readers would have to use a journal.
+  next run. To prevent that, each run would need a new folder, or its readers a journal.
 
 ## Rules that must always hold
 1. No entry, as the integers that my controller reads, exceeds the motor's current, the battery's

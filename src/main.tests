@@ -125,6 +125,7 @@ test "whichever renames outlast a power cut, table.bin is never newer than its r
 // So whatever stops a run while it's making a file, be it a failure, a kill or a failed check, the
 // old results are all still there.
 test "no file is replaced until all four new ones are written" with scenarios {
+  set_time_limit(120s)
   operation = each(1..=max_file_operations)
   with_tool(() => {
     expect run_command("round.json out").exit_code == 0
