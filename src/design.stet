@@ -15,6 +15,7 @@ pub type Microhenries = Quantity where 0.001 <= it <= 100_000
 pub type Milliwebers = Quantity where 0.001 <= it <= 1_000
 pub type Watts = Quantity where 0 <= it <= 10_000
 pub type Amps = Quantity where 0.001 <= it <= 1_000
+pub type ChargeAmps = Quantity where 0 <= it <= 1_000
 pub type StepAmps = Quantity where 0.001 <= it <= 50
 pub type Volts = Quantity where 0.001 <= it <= 1_000
 pub type NewtonMeters = Quantity where 0.001 <= it <= 1_000
@@ -48,14 +49,25 @@ pub data Axes {
     is_whole_axis(max_newton_meters.units, step_newton_meters.units),
     "max_newton_meters must be 1 to 255 times step_newton_meters, exactly"
 
-pub data Design { motor: Motor, battery: Battery, axes: Axes }
-  where 1 <= motor.max_amps.units / axes.step_amps.units <= max_current_steps,
-    "motor.max_amps must be 1 to 32,767 times axes.step_amps"
+// Each row gains a braking request for each step of torque, from one step up to
+// `max_newton_meters`.
+pub data Braking { max_charge_amps: ChargeAmps, max_newton_meters: NewtonMeters }
 
-pub Design is Json
+pub data Design { motor: Motor, battery: Battery, axes: Axes, braking: Braking? = none }
+  where 1 <= motor.max_amps.units / axes.step_amps.units <= max_current_steps,
+    "motor.max_amps must be 1 to 32,767 times axes.step_amps",
+    fits_axes(braking, axes),
+    "braking.max_newton_meters must be 1 to 255 times axes.step_newton_meters, exactly"
+
+pub Design is Json { null_is_none = false }
 
 fn is_whole_axis(end: Int, step: Int) -> Bool {
   step > 0 and end % step == 0 and 1 <= end / step <= max_axis_steps
+}
+
+fn fits_axes(braking: Braking?, axes: Axes) -> Bool {
+  some(section) = braking else return true
+  is_whole_axis(section.max_newton_meters.units, axes.step_newton_meters.units)
 }
 
 // A misspelled name is refused, and so is a number that would have to be rounded.
@@ -71,4 +83,15 @@ pub fn Axes.request_count(self) -> Int {
   claim (result - 1) * @step_newton_meters.units == @max_newton_meters.units
 
   @max_newton_meters.units / @step_newton_meters.units + 1
+}
+
+// The braking requests in each row. A design without braking has none.
+pub fn Design.braking_count(self) -> Int {
+  claim 0 <= result <= max_axis_steps and (result == 0) == (@braking is none)
+  claim if @braking is some(section) {
+    result * @axes.step_newton_meters.units == section.max_newton_meters.units
+  }
+
+  section = @braking else return 0
+  section.max_newton_meters.units / @axes.step_newton_meters.units
 }

@@ -12,6 +12,7 @@ import ./samples
 import ./table_file
 
 const commuter: Str = embed "../examples/commuter.json"
+const commuter_braking: Str = embed "../examples/commuter_braking.json"
 
 fn with_tool(scene: fn()) {
   round = json.encode(samples.round)
@@ -230,6 +231,34 @@ test "says what's wrong with a design" with scenarios {
   mistake = each(Mistake.all)
   with_tool(() => {
     write_file("bad.json", commuter.replace(mistake.good, mistake.bad))
+    expect run_command("bad.json out") == refusal("the design is invalid: {mistake.message}")
+    expect read_file_bytes("out/table.bin") is none
+  })
+}
+
+const uneven_braking =
+  "braking.max_newton_meters must be 1 to 255 times axes.step_newton_meters, exactly"
+
+table BrakingMistake | section: Str                | message: Str {
+  uneven             | `{"max_charge_amps": 10, "max_newton_meters": 15.2}` | uneven_braking
+  under_a_step       | `{"max_charge_amps": 10, "max_newton_meters": 0.25}` | uneven_braking
+  many_torques       | `{"max_charge_amps": 10, "max_newton_meters": 128}` | uneven_braking
+  no_torque          | `{"max_charge_amps": 10, "max_newton_meters": 0}` | `"braking.max_newton_meters": must be 0.001 to 1000`
+  huge_torque        | `{"max_charge_amps": 10, "max_newton_meters": 1000.5}` | `"braking.max_newton_meters": must be 0.001 to 1000`
+  negative           | `{"max_charge_amps": -0.001, "max_newton_meters": 15}` | `"braking.max_charge_amps": must be 0 to 1000`
+  huge_charge        | `{"max_charge_amps": 1000.001, "max_newton_meters": 15}` | `"braking.max_charge_amps": must be 0 to 1000`
+  too_precise        | `{"max_charge_amps": 1.0001, "max_newton_meters": 15}` | `"braking.max_charge_amps": must have at most 3 digits after the point`
+  no_charge_field    | `{"max_newton_meters": 15}` | `"braking.max_charge_amps": is needed`
+  no_torque_field    | `{"max_charge_amps": 10}`   | `"braking.max_newton_meters": is needed`
+  unknown_field      | `{"max_charge_amps": 10, "max_newton_meters": 15, "x": 1}` | `"braking": line 20: the name at column 63 isn't allowed here`
+  null_section       | "null"                      | `"braking": is null`
+}
+
+test "says what's wrong with a braking section" with scenarios {
+  mistake = each(BrakingMistake.all)
+  with_tool(() => {
+    good = `{ "max_charge_amps": 10, "max_newton_meters": 15 }`
+    write_file("bad.json", commuter_braking.replace(good, mistake.section))
     expect run_command("bad.json out") == refusal("the design is invalid: {mistake.message}")
     expect read_file_bytes("out/table.bin") is none
   })
