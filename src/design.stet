@@ -95,3 +95,8 @@ pub fn Design.braking_count(self) -> Int {
   section = @braking else return 0
   section.max_newton_meters.units / @axes.step_newton_meters.units
 }
+
+// A design without braking never charges its battery.
+pub fn Design.max_charge_amps(self) -> ChargeAmps {
+  if @braking is some(section) { section.max_charge_amps } else { 0 }
+}

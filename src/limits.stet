@@ -48,25 +48,44 @@ pub spec fn spec_resistance(design: Design) -> Int {
 
 pub spec fn spec_supply(design: Design) -> Int { design.battery.min_volts.units * millivolt }
 
-// The three limits, in unbounded arithmetic. An inverter can make a phase voltage of the battery's
-// over the square root of 3, and the power that it draws is 3/2 * (vd * id + vq * iq).
-pub spec fn is_within_limits(design: Design, rpm: Int, pair: Pair) -> Bool {
-  id = pair.d * design.axes.step_amps.units
-  iq = pair.q * design.axes.step_amps.units
+// The two voltages, for currents in steps. Here q may have either sign.
+pub spec fn spec_vd(design: Design, rpm: Int, d: Int, q: Int) -> Int {
+  flux_q = design.motor.q_inductance_microhenries.units * (q * design.axes.step_amps.units)
+  spec_resistance(design) * (d * design.axes.step_amps.units) - spec_speed(design, rpm) * flux_q
+}
+
+pub spec fn spec_vq(design: Design, rpm: Int, d: Int, q: Int) -> Int {
   flux_d = design.motor.magnet_flux_milliwebers.units * 1_000_000
-    + design.motor.d_inductance_microhenries.units * id
-  flux_q = design.motor.q_inductance_microhenries.units * iq
-  speed = spec_speed(design, rpm)
-  vd = spec_resistance(design) * id - speed * flux_q
-  vq = spec_resistance(design) * iq + speed * flux_d
+    + design.motor.d_inductance_microhenries.units * (d * design.axes.step_amps.units)
+  spec_resistance(design) * (q * design.axes.step_amps.units) + spec_speed(design, rpm) * flux_d
+}
+
+// Twice the power that's drawn from the battery, which is 3/2 * (vd * id + vq * iq).
+pub spec fn spec_power(design: Design, rpm: Int, d: Int, q: Int) -> Int {
+  id = d * design.axes.step_amps.units
+  iq = q * design.axes.step_amps.units
+  3 * (spec_vd(design, rpm, d, q) * id + spec_vq(design, rpm, d, q) * iq)
+}
+
+// The three limits, in unbounded arithmetic. An inverter can make a phase voltage of the battery's
+// over the square root of 3.
+pub spec fn are_within_limits(design: Design, rpm: Int, d: Int, q: Int) -> Bool {
+  id = d * design.axes.step_amps.units
+  iq = q * design.axes.step_amps.units
+  vd = spec_vd(design, rpm, d, q)
+  vq = spec_vq(design, rpm, d, q)
   supply = spec_supply(design)
 
   id * id + iq * iq <= design.motor.max_amps.units * design.motor.max_amps.units
     and 3 * (vd * vd + vq * vq) <= supply * supply
-    and 3 * (vd * id + vq * iq) <= 2 * supply * design.battery.max_amps.units
+    and spec_power(design, rpm, d, q) <= 2 * supply * design.battery.max_amps.units
 }
 
-// The table is for forward drive, so it may only use a pair that doesn't brake.
+pub spec fn is_within_limits(design: Design, rpm: Int, pair: Pair) -> Bool {
+  are_within_limits(design, rpm, pair.d, pair.q)
+}
+
+// A drive entry may only use a pair that doesn't brake.
 pub spec fn is_usable(design: Design, rpm: Int, pair: Pair) -> Bool {
   is_within_limits(design, rpm, pair) and spec_torque(design, pair) >= 0
 }
@@ -82,7 +101,7 @@ pub spec fn spec_requested_torque(design: Design, request: Int) -> Int {
   request * design.axes.step_newton_meters.units * millinewton_meter
 }
 
-fn milliamps(design: Design, steps: DSteps) -> Int { steps * design.axes.step_amps.units }
+pub fn milliamps(design: Design, steps: DSteps) -> Int { steps * design.axes.step_amps.units }
 
 pub inline fn phase_resistance(design: Design) -> i128 {
   i128(design.motor.resistance_milliohms.units * nanovolt)
@@ -90,6 +109,10 @@ pub inline fn phase_resistance(design: Design) -> i128 {
 
 pub inline fn field_speed(design: Design, rpm: Rpm) -> i128 {
   i128(rpm * design.motor.pole_pairs * speed_per_rpm)
+}
+
+pub inline fn supply_voltage(design: Design) -> i128 {
+  i128(design.battery.min_volts.units * millivolt)
 }
 
 // The flux along the magnets' axis, which a negative d current weakens.
@@ -148,16 +171,23 @@ pub inline fn permits(design: Design, rpm: Rpm, pair: Pair) -> Bool {
   claim result == is_within_limits(design, rpm, pair)
   claim never panics
 
-  id = milliamps(design, pair.d)
-  iq = milliamps(design, pair.q)
+  permits_currents(design, rpm, pair.d, pair.q)
+}
+
+pub inline fn permits_currents(design: Design, rpm: Rpm, d: DSteps, q: DSteps) -> Bool {
+  claim result == are_within_limits(design, rpm, d, q)
+  claim never panics
+
+  id = milliamps(design, d)
+  iq = milliamps(design, q)
   max_current = design.motor.max_amps.units
   if id * id + iq * iq > max_current * max_current { return false }
 
   resistance = phase_resistance(design)
   speed = field_speed(design, rpm)
   vd = resistance * id - speed * (design.motor.q_inductance_microhenries.units * iq)
-  vq = resistance * iq + speed * d_flux(design, pair.d)
-  supply = i128(design.battery.min_volts.units * millivolt)
+  vq = resistance * iq + speed * d_flux(design, d)
+  supply = supply_voltage(design)
 
   prove resistance == spec_resistance(design)
     and speed == spec_speed(design, rpm)

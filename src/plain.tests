@@ -12,6 +12,7 @@ pub data Point {
   q: Int,
   newton_meters: F64,
   loss_watts: F64,
+  battery_watts: F64,
   load: F64,  // the largest share that's used of any limit
 }
 
@@ -30,7 +31,8 @@ pub fn point(design: Design, rpm: Int, d: Int, q: Int) -> Point {
   volts = F64(design.battery.min_volts)
   current_load = (id * id + iq * iq).sqrt() / F64(motor.max_amps)
   voltage_load = (vd * vd + vq * vq).sqrt() / (volts / F64(3).sqrt())
-  battery_load = 1.5 * (vd * id + vq * iq) / volts / F64(design.battery.max_amps)
+  battery_watts = 1.5 * (vd * id + vq * iq)
+  battery_load = battery_watts / volts / F64(design.battery.max_amps)
 
   thousands = F64(rpm) / 1e3
   flux_share = ((magnet + ld * id).powi(2) + (lq * iq).powi(2)) / magnet.powi(2)
@@ -40,6 +42,7 @@ pub fn point(design: Design, rpm: Int, d: Int, q: Int) -> Point {
     q,
     newton_meters: 1.5 * F64(motor.pole_pairs) * (magnet * iq + (ld - lq) * id * iq),
     loss_watts: 1.5 * ohms * (id * id + iq * iq) + idle_iron * flux_share,
+    battery_watts,
     load: max(current_load, max(voltage_load, battery_load)),
   }
 }
@@ -89,4 +92,31 @@ pub fn lowest_points(design: Design, rpm: Int, newton_meters: F64) -> List<Point
   }
 
   lowest
+}
+
+// A braking pair, whose q is negative, at a row's speed. Its load is the largest at several speeds
+// from there down to rest, and includes the charging limit. That may be 0, so its share is the
+// shaft's power over all that the windings and the battery can take.
+pub fn braking_point(design: Design, rpm: Int, d: Int, q: Int) -> Point {
+  braking = design.braking else panic("the design has braking")
+  max_charge_watts = F64(design.battery.min_volts) * F64(braking.max_charge_amps)
+  copper_watts = point(design, 0, d, q).battery_watts
+  var load = 0.0
+  for thirds in 0..=3 {
+    slower = point(design, rpm * thirds / 3, d, q)
+    shaft_watts = copper_watts - slower.battery_watts
+    load = max(load, slower.load)
+    if shaft_watts > 0.0 {
+      load = max(load, shaft_watts / (copper_watts + max_charge_watts))
+    }
+  }
+
+  Point { ..point(design, rpm, d, q), load }
+}
+
+// Nor can they tell the sign of a torque that's this near to zero.
+pub fn Point.may_brake(self) -> Bool { @load <= 1.0 + 1e-12 and @newton_meters <= 1e-12 }
+
+pub fn Point.can_clearly_brake(self) -> Bool {
+  @is_clearly_permitted() and (@q == 0 or @newton_meters < -1e-12)
 }

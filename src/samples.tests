@@ -1,6 +1,6 @@
 // Designs for the tests.
 import random
-import ./design { Axes, Battery, Design, Motor, Quantity }
+import ./design { Axes, Battery, Braking, Design, Motor, Quantity }
 
 // Round numbers, for answers that can be worked out by hand. It makes 0.3 Nm for each amp, and its
 // magnets make 2 pi / 300 volts for each rpm.
@@ -27,6 +27,12 @@ pub const round = Design {
   motor: round_motor,
   battery: Battery { min_volts: 36, max_amps: 50 },
   axes: round_axes,
+}
+
+// It may return 144 W. At 500 rpm, each amp of braking takes 15.7 W from the shaft.
+pub const round_braking = Design {
+  ..round,
+  braking: Braking { max_charge_amps: 4, max_newton_meters: 9 },
 }
 
 // At 924 rpm its magnets make 4 parts in ten million more than the battery can, and its d current
@@ -165,4 +171,20 @@ pub fn small(seed: u64, is_extreme: Bool) -> Design {
 
 pub fn large(seed: u64, is_extreme: Bool) -> Design {
   if is_extreme { extreme(seed, 32_767) } else { fine(seed) }
+}
+
+// Adds braking that's gentler or harder than the drive, with a charging limit that's often 0.
+pub fn with_braking(design: Design, seed: u64) -> Design {
+  var rng = random.new(seed ^ 0xb4a)
+  step = design.axes.step_newton_meters
+  most_steps = min(min(2 * design.axes.request_count(), 255), 1_000_000 / step.units)
+  most_amps = min(2 * design.battery.max_amps.units, 1_000_000)
+  amps = draw_quantity(edit rng, most_amps.ceil_div(100), most_amps)
+  Design {
+    ..design,
+    braking: Braking {
+      max_charge_amps: if rng.below(4) == 0 { 0 } else { amps },
+      max_newton_meters: step * (1 + rng.below(most_steps)),
+    },
+  }
 }
