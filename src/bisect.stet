@@ -26,6 +26,23 @@ pub fn highest_passing(top: Int, passes: fn(Int) -> Bool) -> Int? {
   if passing >= 0 { passing } else { none }
 }
 
+// The same, but it's quickest when the answer is near the guess, which may be any number.
+pub fn highest_passing_near(guess: Int, top: Int, passes: fn(Int) -> Bool) -> Int? {
+  claim if result is some(n) {
+    0 <= n <= top and passes(n) and (n == top or not passes(n + 1))
+  }
+
+  claim if result is none { top < 0 or not passes(0) }
+
+  if top < 0 { return none }
+  start = guess.clamp(0, top)
+  if not passes(start) { return highest_passing(start - 1, passes) }
+
+  // Counting down from the top, it's the numbers that fail that come first.
+  last_failing = highest_passing(top - start - 1, down => not passes(top - down)) else return top
+  top - last_failing - 1
+}
+
 test "finds every boundary, and asks only about numbers in range" {
   for top in -1..40 {
     for boundary in -1..=top {
@@ -35,6 +52,21 @@ test "finds every boundary, and asks only about numbers in range" {
       })
 
       expect (found else -1) == boundary and (found is none) == (boundary < 0)
+    }
+  }
+}
+
+test "finds the same from any guess" {
+  for top in -1..20 {
+    for boundary in -1..=top {
+      for guess in -2..22 {
+        found = highest_passing_near(guess, top, n => {
+          expect 0 <= n <= top
+          n <= boundary
+        })
+
+        expect found == highest_passing(top, n => n <= boundary)
+      }
     }
   }
 }
