@@ -73,9 +73,9 @@ inline fn Band.estimator(self, lane: Int) -> Estimator {
 }
 
 // Each lane's demand.
-data Targets { rough: Lanes, high: [F64; lanes], low: [F64; lanes] }
+pub data Targets { rough: Lanes, high: [F64; lanes], low: [F64; lanes] }
 
-inline fn Targets.new(demands: [Demand; lanes]) -> Targets {
+pub inline fn Targets.new(demands: [Demand; lanes]) -> Targets {
   var targets = Targets { rough: [0.0; lanes], high: [0.0; lanes], low: [0.0; lanes] }
   for lane in 0..lanes {
     target = Target(demands[lane])
@@ -87,14 +87,14 @@ inline fn Targets.new(demands: [Demand; lanes]) -> Targets {
   targets
 }
 
-inline fn Targets.at(self, lane: Int) -> Target {
+pub inline fn Targets.at(self, lane: Int) -> Target {
   Target { rough: @rough[lane], high: @high[lane], low: @low[lane] }
 }
 
 // Each lane's best pair so far.
-data Best { loss: Lanes, d: Lanes, q: Lanes }
+pub data Best { loss: Lanes, d: Lanes, q: Lanes }
 
-inline fn Best.new() -> Best {
+pub inline fn Best.new() -> Best {
   Best { loss: [F32.infinity(); lanes], d: [0.0; lanes], q: [0.0; lanes] }
 }
 
@@ -103,14 +103,14 @@ inline fn rank(d: F32) -> F32 {
   if d > 0.0 { d + 65_536.0 } else { -d }
 }
 
-inline fn Best.offer(edit self, lane: Int, loss: F32, d: F32, q: F32) {
+pub inline fn Best.offer(edit self, lane: Int, loss: F32, d: F32, q: F32) {
   is_better = (loss < @loss[lane]) | ((loss == @loss[lane]) & (rank(d) < rank(@d[lane])))
   @loss[lane] = if is_better { loss } else { @loss[lane] }
   @d[lane] = if is_better { d } else { @d[lane] }
   @q[lane] = if is_better { q } else { @q[lane] }
 }
 
-inline fn Best.pair(self, lane: Int) -> PackedPair {
+pub inline fn Best.pair(self, lane: Int) -> PackedPair {
   PackedPair { d: i16(grid.whole(@d[lane])), q: i16(grid.whole(@q[lane])) }
 }
 

@@ -2,6 +2,7 @@
 // before a Table can hold it.
 import parallel
 import ./band { Row }
+import ./braking
 import ./design { Design, Rpm }
 import ./grid { Grid, Region }
 import ./limits { Demand, Pair }
@@ -19,10 +20,18 @@ pub inline fn entry_of(row: Row, request: Size) -> Entry {
 }
 
 // A row for each speed, up to the last one at which any pair is permitted.
-pub type Table { pub readonly design: Design, pub readonly rows: List<Row> }
+pub type Table {
+  pub readonly design: Design,
+  pub readonly rows: List<Row>,
+  pub readonly braking_rows: List<List<Entry>>,  // each is empty if the design has no braking
+}
   claim 1 <= @rows.size <= 256
   claim every index, row in @rows { is_sound_row(@design, index * @design.axes.step_rpm, row) }
   claim is_right_end(@design, @rows.size)
+  claim @braking_rows.size == @rows.size
+  claim every index, row in @braking_rows {
+    braking.is_sound_row(@design, index * @design.axes.step_rpm, row)
+  }
 
 spec fn is_right_end(design: Design, row_count: Int) -> Bool {
   row_count == design.axes.speed_count()
@@ -96,7 +105,12 @@ fn Table.checked(currents: Grid, take rows: List<Row>) -> Table {
   )
 
   if passes.has(false) { panic("the search proposed an unsound entry") }
-  Table { design, rows }
+  Table { design, braking_rows: build_braking_rows(design, rows.size), rows }
+}
+
+fn build_braking_rows(design: Design, row_count: Size) -> List<List<Entry>> {
+  if design.braking is none { return List.filled(row_count, []) }
+  parallel.filled_by(row_count, index => braking.build_row(design, index * design.axes.step_rpm))
 }
 
 pub fn Table.entry(self, index: Size, request: Size) -> Entry { entry_of(@rows[index], request) }

@@ -2,6 +2,7 @@
 // Unlike the plain version it's quick enough for fine grids, and it ranks pairs by the same 32-bit
 // loss as the program, so the two have to choose the very same ones.
 import ./bisect
+import ./braking_limits
 import ./design { Design, Rpm }
 import ./estimates
 import ./limits { DSteps, Pair }
@@ -51,4 +52,32 @@ pub fn peak_torque(design: Design, rpm: Rpm) -> i128? {
   }
 
   peak
+}
+
+// Returns none if no permitted pair meets the braking torque.
+pub fn most_efficient_braking(design: Design, rpm: Rpm, torque: i128) -> Pair? {
+  var best: Pair? = none, least = F32.infinity()
+  for depth in 0..=reach(design) {
+    pair = lowest_pair(design, -depth, torque) else continue
+    if not braking_limits.permits(design, rpm, pair) { continue }
+    watts = loss(design, rpm, pair)
+    if watts < least { (best, least) = (pair, watts) }
+  }
+
+  best
+}
+
+// It tries every pair, so it's only for coarse grids.
+pub fn hardest_braking_below(design: Design, rpm: Rpm, torque: i128) -> Pair? {
+  var weaker = List<Pair>()
+  for depth in 0..=reach(design) {
+    for q in 0..=reach(design) {
+      pair = Pair { d: -depth, q }
+      if limits.torque(design, pair) < torque and braking_limits.permits(design, rpm, pair) {
+        weaker.push(pair)
+      }
+    }
+  }
+
+  copy weaker.min_by(pair => (-limits.torque(design, pair), loss(design, rpm, pair), -pair.d))
 }

@@ -159,12 +159,13 @@ pub inline fn requested_torque(design: Design, request: Size) -> i128 {
   i128(request) * design.axes.step_newton_meters.units * millinewton_meter
 }
 
-// The least demand that gives each column its torque.
+// The least demand that gives a column its torque.
+pub fn requested_demand(design: Design, request: Size) -> Demand {
+  Int(requested_torque(design, request)).ceil_div(torque_per_demand(design))
+}
+
 pub fn requested_demands(design: Design) -> List<Demand> {
-  List.filled_by(
-    design.axes.request_count(),
-    request => Int(requested_torque(design, request)).ceil_div(torque_per_demand(design)),
-  )
+  List.filled_by(design.axes.request_count(), request => requested_demand(design, request))
 }
 
 pub inline fn permits(design: Design, rpm: Rpm, pair: Pair) -> Bool {

@@ -120,3 +120,23 @@ pub fn Point.may_brake(self) -> Bool { @load <= 1.0 + 1e-12 and @newton_meters <
 pub fn Point.can_clearly_brake(self) -> Bool {
   @is_clearly_permitted() and (@q == 0 or @newton_meters < -1e-12)
 }
+
+// Visits every braking pair on the grid, and returns those that are clearly permitted.
+pub fn braking_points(design: Design, rpm: Int) -> List<Point> {
+  reach = design.motor.max_amps.units / design.axes.step_amps.units
+  var all = List<Point>()
+  for d in -reach..=0 {
+    for q in -reach..=0 { all.push(braking_point(design, rpm, d, q)) }
+  }
+
+  all.filter(point => point.can_clearly_brake())
+}
+
+// It brakes at least this hard, and wouldn't with one step less of q. A slack above zero leaves out
+// what's too close to tell, and one below zero lets it in.
+pub fn Point.meets_braking(self, newton_meters: F64, slack: F64) -> Bool {
+  one_less = -@newton_meters * F64(@q + 1) / F64(@q)
+  @q < 0
+    and -@newton_meters >= newton_meters * (1.0 + slack)
+    and one_less < newton_meters * (1.0 - slack)
+}

@@ -1,0 +1,150 @@
+// A row's braking entries. Vector loops propose a pair for each request, and the rest is in exact
+// integers: the check of that pair, and the choice for a request that has none.
+import cpu/simd512
+import ./band { Best, Targets }
+import ./braking_limits { is_permitted }
+import ./braking_runs { Run }
+import ./current_table { Entry }
+import ./design { Design, Rpm }
+import ./estimates { Estimator }
+import ./grid
+import ./guesses { lanes }
+import ./limits { Demand, Pair, spec_torque }
+
+// It brakes at least this hard, and wouldn't with one step less of q.
+pub spec fn meets(design: Design, pair: Pair, wanted: Int) -> Bool {
+  spec_torque(design, pair) >= wanted
+    and pair.q > 0
+    and spec_torque(design, Pair { d: pair.d, q: pair.q - 1 }) < wanted
+}
+
+// No permitted pair meets the request, and this is the hardest braking that's weaker.
+pub spec fn is_fallback(design: Design, rpm: Int, pair: Pair, wanted: Int) -> Bool {
+  spec_torque(design, pair) < wanted and every other: Pair {
+    if is_permitted(design, rpm, other) {
+      not meets(design, other, wanted)
+        and not (spec_torque(design, pair) < spec_torque(design, other) < wanted)
+    }
+  }
+}
+
+// At rest, braking would push the scooter backward.
+const at_rest = Entry { pair: Pair { d: 0, q: 0 }, is_unreachable: true }
+
+pub spec fn is_sound(design: Design, rpm: Int, wanted: Int, entry: Entry) -> Bool {
+  if rpm == 0 {
+    return entry.is_unreachable and entry.pair.d == 0 and entry.pair.q == 0
+  }
+
+  is_permitted(design, rpm, entry.pair)
+    and if entry.is_unreachable {
+      is_fallback(design, rpm, entry.pair, wanted)
+    } else {
+      meets(design, entry.pair, wanted)
+    }
+}
+
+// The gentlest request is first, and it's for one step of torque.
+pub spec fn is_sound_row(design: Design, rpm: Int, row: [Entry]) -> Bool {
+  opaque
+  row.size == design.braking_count() and every column, entry in row {
+    is_sound(design, rpm, limits.spec_requested_torque(design, column + 1), entry)
+  }
+}
+
+// Some pair has to be permitted at this speed with no q current, as one is in any row of a table.
+pub fn build_row(design: Design, rpm: Rpm) -> List<Entry> {
+  claim is_sound_row(design, rpm, result)
+
+  count = design.braking_count()
+  var row = List.filled(count, at_rest)
+  if rpm == 0 { return row }
+
+  runs = braking_runs.find(design, rpm)
+  estimator = Estimator(design, rpm)
+  demands = List.filled_by(count, column => limits.requested_demand(design, column + 1))
+  proposals = most_efficient(estimator, runs, demands)
+  for column in reverse 0..count {
+    row[column] = if proposals[column] is some(pair) {
+      if not passes_check(design, rpm, pair, column + 1) {
+        panic("the search proposed an unsound pair")
+      }
+
+      Entry { pair, is_unreachable: false }
+    } else if column + 1 < count and falls_short(design, row[column + 1].pair, column + 1) {
+      row[column + 1]
+    } else {
+      Entry { pair: fallback(design, rpm, estimator, runs, demands[column]), is_unreachable: true }
+    }
+  }
+
+  row
+}
+
+fn falls_short(design: Design, pair: Pair, request: Size) -> Bool {
+  limits.torque(design, pair) < limits.requested_torque(design, request)
+}
+
+fn passes_check(design: Design, rpm: Rpm, pair: Pair, request: Size) -> Bool {
+  claim result
+    == (is_permitted(design, rpm, pair)
+      and meets(design, pair, limits.spec_requested_torque(design, request)))
+
+  braking_limits.permits(design, rpm, pair)
+    and not falls_short(design, pair, request)
+    and pair.q > 0
+    and falls_short(design, Pair { d: pair.d, q: pair.q - 1 }, request)
+}
+
+// For each demand, the pair with the least loss of those in the runs that meet it, if any does.
+// Each lane takes a demand, and tries every run.
+simd fn most_efficient(estimator: Estimator, runs: [Run], demands: [Demand]) -> List<Pair?> {
+  simd512.enable()
+  var proposals = List<Pair?>()
+  for batch in demands.chunks(lanes) {
+    var wanted: [Demand; lanes] = [0; lanes]
+    for lane, demand in batch { wanted[lane] = demand }
+    targets = Targets(wanted)
+    var best = Best()
+    for run in runs {
+      (d, low, high) = (F32(run.d), F32(run.low), F32(run.high))
+      for lane in 0..lanes {
+        found = grid.candidate(estimator, targets.at(lane), d)
+        is_in_run = (low <= found.q) & (found.q <= high)
+        best.offer(lane, if is_in_run { found.loss } else { F32.infinity() }, d, found.q)
+      }
+    }
+
+    for lane in 0..batch.size {
+      proposals.push(
+        if best.loss[lane] < F32.infinity() { best.pair(lane).unpacked() } else { none }
+      )
+    }
+  }
+
+  proposals
+}
+
+// If no pair meets a demand, each run is wholly below it or wholly above. So the hardest braking
+// that's weaker is at the top of a run.
+fn fallback(design: Design, rpm: Rpm, estimator: Estimator, runs: [Run], demand: Demand) -> Pair {
+  var best = Pair { d: 0, q: 0 }, hardest = -1, least_loss = F32.infinity()
+  for run in runs {
+    flux = limits.torque_flux(design, run.d)
+    met = run.high * flux
+    if met >= demand {
+      if (run.low - 1) * flux < demand { panic("the search missed a pair that meets a request") }
+    } else if met >= hardest {
+      loss = estimator.loss.sum(estimator.squares(F32(run.d), F32(run.high)))
+      if met > hardest or loss < least_loss {
+        (best, hardest, least_loss) = (Pair { d: run.d, q: run.high }, met, loss)
+      }
+    }
+  }
+
+  if hardest < 0 or not braking_limits.permits(design, rpm, best) {
+    panic("no pair coasts at this speed")
+  }
+
+  best
+}

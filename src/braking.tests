@@ -1,0 +1,129 @@
+import random
+import ./design { Braking, Motor }
+import ./every_line
+import ./grid { Grid }
+import ./plain
+import ./samples { round_braking, round_motor }
+
+fn met(d: Int, q: Int) -> Entry { Entry { pair: Pair { d, q }, is_unreachable: false } }
+fn marked(d: Int, q: Int) -> Entry { Entry { pair: Pair { d, q }, is_unreachable: true } }
+
+fn rows_of(design: Design) -> List<List<Entry>> { current_table.build(Grid(design)).braking_rows }
+
+test "at rest every request is marked, with no current" {
+  expect rows_of(round_braking)[0] == [marked(0, 0), marked(0, 0), marked(0, 0)]
+}
+
+test "a request beyond the charging limit is marked, and gets the hardest braking within it" {
+  // 12 A takes 188.5 W from the shaft, so the windings have to burn 44.5. That takes 17.3 A in all.
+  expect rows_of(round_braking)[1] == [met(0, 10), marked(-13, 12), marked(-13, 12)]
+}
+
+test "with a charging limit of 0, the windings burn it all" {
+  // 3 Nm at 100 rpm is 31.4 W, which takes 14.5 A in all.
+  design = Design { ..round_braking, braking: Braking { max_charge_amps: 0, max_newton_meters: 3 } }
+  expect build_row(design, 100) == [met(-11, 10)]
+}
+
+test "a marked request gets weaker braking, even if a harder one can be met" {
+  // At 100 rpm, 7 to 14 A would return over 14.4 W, and with any d current this motor would drive.
+  design = Design {
+    ..round_braking,
+    motor: Motor { ..round_motor, d_inductance_microhenries: 100_000 },
+    braking: Braking { max_charge_amps: 0.4, max_newton_meters: 9 },
+  }
+
+  expect build_row(design, 100) == [marked(0, 6), met(0, 20), marked(0, 20)]
+}
+
+test "where no braking is permitted, a request coasts with the field as weak as it needs" {
+  // At 1,500 rpm, 1 A takes 47 W from the shaft, and the windings can burn only 34.
+  design = Design {
+    ..round_braking,
+    motor: Motor { ..round_motor, max_amps: 15 },
+    braking: Braking { max_charge_amps: 0, max_newton_meters: 3 },
+  }
+
+  expect build_row(design, 1_500) == [marked(-14, 0)]
+}
+
+test "the check refuses each kind of unsound pair" {
+  expect passes_check(round_braking, 100, Pair { d: 0, q: 10 }, 1)
+  expect not passes_check(round_braking, 100, Pair { d: 0, q: 9 }, 1)     // too weak
+  expect not passes_check(round_braking, 100, Pair { d: 0, q: 11 }, 1)    // a step too hard
+  expect not passes_check(round_braking, 600, Pair { d: 0, q: 10 }, 1)    // overcharges
+  expect not passes_check(round_braking, 100, Pair { d: -18, q: 10 }, 1)  // too much current
+}
+
+test "braking changes no drive entry" (seed: u64, is_extreme: Bool) {
+  design = samples.small(seed, is_extreme)
+  with_braking = samples.with_braking(design, seed)
+  expect current_table.build(Grid(with_braking)).rows == current_table.build(Grid(design)).rows
+}
+
+test "every row agrees with the plain version" (seed: u64, is_extreme: Bool) {
+  design = samples.with_braking(samples.small(seed, is_extreme), seed)
+  rows = rows_of(design)
+  for index in 1..rows.size {
+    rpm = index * design.axes.step_rpm
+    points = plain.braking_points(design, rpm)
+    expect rows[index].size == design.braking_count()
+    for column, entry in rows[index] {
+      wanted = F64(design.axes.step_newton_meters) * F64(column + 1)
+      found = plain.braking_point(design, rpm, entry.pair.d, -entry.pair.q)
+      expect found.d <= 0 and found.may_brake()
+
+      var rivals = points.filter(point => point.meets_braking(wanted, 1e-9))
+      if entry.is_unreachable {
+        expect rivals.is_empty() and -found.newton_meters < wanted * (1.0 + 1e-9)
+        weaker = points.filter(point => -point.newton_meters < wanted * (1.0 - 1e-9))
+        expect weaker.all(point => -point.newton_meters <= -found.newton_meters * (1.0 + 1e-9))
+        rivals = weaker.filter(point => point.newton_meters == found.newton_meters)
+      } else {
+        expect found.meets_braking(wanted, -1e-9)
+      }
+
+      expect rivals.all(point => found.loss_watts <= point.loss_watts * (1.0 + plain.tolerance))
+    }
+  }
+}
+
+test "a search of every pair chooses the same on a coarse grid" (seed: u64, is_extreme: Bool) {
+  design = samples.with_braking(samples.small(seed, is_extreme), seed)
+  rows = rows_of(design)
+  for index in 1..rows.size {
+    rpm = index * design.axes.step_rpm
+    for column, entry in rows[index] {
+      wanted = limits.requested_torque(design, column + 1)
+      best = every_line.most_efficient_braking(design, rpm, wanted)
+      expect entry.is_unreachable == (best is none)
+      expect entry.pair == (best else every_line.hardest_braking_below(design, rpm, wanted))
+    }
+  }
+}
+
+// It's too slow to try every pair, so a marked entry only has to be the best for its own torque.
+fn expect_same_as_every_line(design: Design, rpm: Rpm, column: Size, entry: Entry) {
+  wanted = limits.requested_torque(design, column + 1)
+  best = every_line.most_efficient_braking(design, rpm, wanted)
+  expect entry.is_unreachable == (best is none)
+  expect entry.pair
+    == (best else every_line.most_efficient_braking(design, rpm, limits.torque(design, entry.pair)))
+}
+
+test "a search of every line chooses the same in a row of a fine grid" (
+  seed: u64,
+  is_extreme: Bool,
+  is_full_size: Bool,
+) {
+  base = if is_full_size { samples.hub(seed) } else { samples.large(seed, is_extreme) }
+  design = samples.with_braking(base, seed)
+  var rng = random.new(~seed)
+  rpm = (1 + rng.below(design.axes.speed_count() - 1)) * design.axes.step_rpm
+  if Grid(design).idle_line(rpm) is none { return }
+  row = build_row(design, rpm)
+  for _ in 0..6 {
+    column = rng.below(row.size)
+    expect_same_as_every_line(design, rpm, column, row[column])
+  }
+}
