@@ -115,6 +115,11 @@ fn build_braking_rows(design: Design, row_count: Size) -> List<List<Entry>> {
 
 pub fn Table.entry(self, index: Size, request: Size) -> Entry { entry_of(@rows[index], request) }
 
+// The first column is for one step of braking, and an entry's q is the size of a negative current.
+pub fn Table.braking_entry(self, index: Size, column: Size) -> Entry {
+  @braking_rows[index][column]
+}
+
 pub fn build(currents: Grid) -> Table {
   claim result.design == currents.design
 

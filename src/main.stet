@@ -33,6 +33,12 @@ fn print_summary(table: Table) {
       "The table ends at {stop - axes.step_rpm} rpm: at {stop} rpm no currents are within the limits."
     )
   }
+
+  if table.design.braking is not none {
+    torques = table.design.braking_count().with_noun("torque", "torques")
+    marked_braking = table.braking_rows.sum(row => row.count(entry => entry.is_unreachable))
+    Console.print("Braking: {speeds} by {torques}, with {marked_braking} marked unreachable")
+  }
 }
 
 fn build_and_save(currents: Grid, folder: Path, design_file: Path) -> Table {

@@ -7,6 +7,7 @@ import server/scenarios {
   set_disk_fault, write_file,
 }
 import sim
+import ./design { Axes, Battery, Braking, Motor }
 import ./plain_reports
 import ./samples
 import ./table_file
@@ -46,6 +47,123 @@ test "writes each file, and says where the table ends" with scenarios {
     expect read_file("out/top_speed.csv")
       == "torque_nm,top_rpm,capped_by_max_rpm\n0,1975,0\n3,1458,0\n6,810,0\n9,,0\n"
   })
+}
+
+fn expect_summary(with_braking: Design, summary: Str) {
+  with_tool(() => {
+    write_file("design.json", json.encode(with_braking))
+    expect run_command("design.json out") == CommandResult { stdout: summary + "\n" }
+  })
+}
+
+const commuter_design = design.parse(commuter) catch e { panic("{e}") }
+
+test "says last how many braking entries are marked" with scenarios {
+  with_tool(() => {
+    write_file("drive.json", commuter)
+    write_file("braking.json", commuter_braking)
+    drive_line = "61 speeds by 45 torques, with 1199 marked unreachable\n"
+    expect run_command("drive.json drive") == CommandResult { stdout: drive_line }
+    expect run_command("braking.json out") == CommandResult {
+      stdout: drive_line + "Braking: 61 speeds by 30 torques, with 629 marked unreachable\n",
+    }
+
+    expect read_file("out/top_speed.csv") == read_file("drive/top_speed.csv")
+  })
+}
+
+test "brakes with a charging limit of 0" with scenarios {
+  expect_summary(
+    Design {
+      ..commuter_design,
+      axes: Axes { ..commuter_design.axes, step_rpm: 100, step_amps: 0.1 },
+      braking: Braking { max_charge_amps: 0, max_newton_meters: 10 },
+    },
+    """
+      16 speeds by 45 torques, with 317 marked unreachable
+      Braking: 16 speeds by 20 torques, with 173 marked unreachable
+      """,
+  )
+}
+
+test "a weak battery limits braking, since slow braking draws from it" with scenarios {
+  expect_summary(
+    Design {
+      ..commuter_design,
+      battery: Battery { min_volts: 42, max_amps: 4 },
+      axes: Axes {
+        step_rpm: 100,
+        max_rpm: 800,
+        step_newton_meters: 1,
+        max_newton_meters: 22,
+        step_amps: 0.1,
+      },
+      braking: Braking { max_charge_amps: 1_000, max_newton_meters: 22 },
+    },
+    """
+      9 speeds by 23 torques, with 154 marked unreachable
+      Braking: 9 speeds by 22 torques, with 86 marked unreachable
+      """,
+  )
+}
+
+test "braking ends where the table does, and may have one torque" with scenarios {
+  expect_summary(
+    Design {
+      ..commuter_design,
+      axes: Axes {
+        step_rpm: 250,
+        max_rpm: 3_000,
+        step_newton_meters: 2,
+        max_newton_meters: 22,
+        step_amps: 0.1,
+      },
+      braking: Braking { max_charge_amps: 10, max_newton_meters: 2 },
+    },
+    """
+      7 speeds by 12 torques, with 38 marked unreachable
+      The table ends at 1500 rpm: at 1750 rpm no currents are within the limits.
+      Braking: 7 speeds by 1 torque, with 1 marked unreachable
+      """,
+  )
+}
+
+test "braking may have one speed" with scenarios {
+  expect_summary(
+    Design { ..samples.hair_over, braking: Braking { max_charge_amps: 1, max_newton_meters: 6 } },
+    """
+      1 speed by 4 torques, with 3 marked unreachable
+      The table ends at 0 rpm: at 924 rpm no currents are within the limits.
+      Braking: 1 speed by 2 torques, with 2 marked unreachable
+      """,
+  )
+}
+
+test "brakes on a coarse grid, where the d inductance is the larger" with scenarios {
+  expect_summary(
+    Design {
+      ..commuter_design,
+      motor: Motor {
+        ..commuter_design.motor,
+        resistance_milliohms: 500,
+        d_inductance_microhenries: 600,
+        q_inductance_microhenries: 300,
+        max_amps: 60,
+      },
+      axes: Axes {
+        step_rpm: 500,
+        max_rpm: 1_000,
+        step_newton_meters: 1,
+        max_newton_meters: 4,
+        step_amps: 5,
+      },
+      braking: Braking { max_charge_amps: 0, max_newton_meters: 9 },
+    },
+    """
+      3 speeds by 5 torques, with 1 marked unreachable
+      Braking: 3 speeds by 9 torques, with 10 marked unreachable
+      """,
+  )
 }
 
 test "says what's wrong with its files" with scenarios {
