@@ -1,7 +1,7 @@
 // What the motor does with a pair of currents, in 64-bit floats, for the reports.
 import ./design { Design, Rpm }
 import ./estimates { Fluxes }
-import ./limits
+import ./limits { Pair }
 
 // The equations' coefficients at one speed.
 pub type Meter {
@@ -50,4 +50,20 @@ pub inline fn Performance.efficiency_percent(self) -> F64 {
   shaft_watts = @battery_watts - @copper_watts - @iron_watts
   percent = 100.0 * shaft_watts / @battery_watts
   if shaft_watts > 0.0 { percent } else { 0.0 }
+}
+
+// A braking pair's q current is negative, and this is its size. Its losses are the same either way.
+pub fn Meter.measure_braking(self, pair: Pair) -> Performance {
+  forward = @measure(i16(pair.d), i16(pair.q))
+  Performance {
+    ..forward,
+    newton_meters: -forward.newton_meters,
+    battery_watts: forward.copper_watts - forward.newton_meters * @radians_per_second,
+  }
+}
+
+// The share of the shaft's power that reaches the battery. It's 0 if none does.
+pub fn Performance.braking_efficiency_percent(self) -> F64 {
+  returned = -@battery_watts
+  if returned > 0.0 { 100.0 * returned / (returned + @copper_watts + @iron_watts) } else { 0.0 }
 }

@@ -1,7 +1,7 @@
 // The CSV files, which are for the engineer. Nothing here affects the table.
 import cpu/simd512
 import ./band { Row }
-import ./current_table { Table }
+import ./current_table { Entry, Table }
 import ./design { Axes, Quantity }
 import ./limits { PackedPair }
 import ./performance { Meter }
@@ -35,7 +35,8 @@ fn request_label(axes: Axes, request: Int) -> Text {
   Quantity.units(request * axes.step_newton_meters.units).text().without_trailing_zeros()
 }
 
-// A line for each entry: its integers, and what they do.
+// A line for each entry: its integers, and what they do. At each speed the requests rise, from the
+// hardest braking.
 pub fn entries<E>(table: Table, add: fn([u8]) fails E) {
   axes = table.design.axes
   labels =
@@ -47,6 +48,12 @@ pub fn entries<E>(table: Table, add: fn([u8]) fails E) {
     rpm = index * axes.step_rpm
     meter = Meter(table.design, rpm)
     volts = F64(table.design.battery.min_volts)
+    for column, entry in reverse table.braking_rows[index] {
+      line = "{rpm},{request_label(axes, -(column + 1))},{braking_cells(meter, volts, entry)}"
+      size = store_bytes(line, edit piece, size)
+      size = pass_on_if_full(edit piece, size, add)
+    }
+
     size = store_row(meter, volts, Word.of("{rpm},"), labels, row, edit piece, size)
     size = pass_on_if_full(edit piece, size, add)
   }
@@ -133,18 +140,35 @@ fn cells(meter: Meter, volts: F64, pair: PackedPair, is_unreachable: Bool) -> Te
   text
 }
 
+fn braking_cells(meter: Meter, volts: F64, entry: Entry) -> Text {
+  done = meter.measure_braking(entry.pair)
+  var text = "{entry.pair.d},{-entry.pair.q},{Int(entry.is_unreachable)},"
+  text.add("{signed_cell(done.newton_meters)},{signed_cell(done.battery_watts / volts)},")
+  text.add("{done.copper_watts.to_fixed(3)},{done.iron_watts.to_fixed(3)}\n")
+  text
+}
+
+fn signed_cell(value: F64) -> Text {
+  text = value.to_fixed(3)
+  if text == "-0.000" { "0.000" } else { text }
+}
+
 // A line for each speed and a column for each torque. An unreachable request is left empty.
 pub fn efficiency_map<E>(table: Table, add: fn([u8]) fails E) {
   axes = table.design.axes
   var header = "rpm"
-  for request in 0..axes.request_count() { header.add(",{request_label(axes, request)} Nm") }
+  for request in -table.design.braking_count()..axes.request_count() {
+    header.add(",{request_label(axes, request)} Nm")
+  }
 
   var piece = List<u8>.filled(piece_size + max_row_size, 0)
   var size = store_bytes(header + "\n", edit piece, 0)
   for index, row in table.rows {
     rpm = index * axes.step_rpm
     size = Word.of("{rpm},").store(edit piece, size)
-    size = store_efficiencies(Meter(table.design, rpm), row.reached, edit piece, size)
+    meter = Meter(table.design, rpm)
+    size = store_bytes(braking_efficiencies(meter, table.braking_rows[index]), edit piece, size)
+    size = store_efficiencies(meter, row.reached, edit piece, size)
 
     // Every cell has a comma after it, and the last of those becomes the end of the line.
     end = size + axes.request_count() - row.reached.size
@@ -155,6 +179,20 @@ pub fn efficiency_map<E>(table: Table, add: fn([u8]) fails E) {
   }
 
   add(piece[..size])
+}
+
+// The hardest is first, and each cell has a comma after it.
+fn braking_efficiencies(meter: Meter, row: [Entry]) -> Text {
+  var text = ""
+  for entry in reverse row {
+    if not entry.is_unreachable {
+      text.add(meter.measure_braking(entry.pair).braking_efficiency_percent().to_fixed(1))
+    }
+
+    text.push(',')
+  }
+
+  text
 }
 
 simd fn store_efficiencies(
