@@ -1,7 +1,8 @@
 #!/usr/bin/env python3
 # Runs the built program, with its real vector instructions, on the example and on the largest
-# design that it accepts. Then reads table.bin as a controller would, and checks it in exact
-# fractions.
+# design that it accepts, with and without braking. Then reads table.bin as a controller would, and
+# checks it in exact fractions.
+import hashlib
 import json
 import math
 import os
@@ -27,6 +28,8 @@ class Motor:
         self.max_amps = number(motor["max_amps"])
         self.volts = number(battery["min_volts"])
         self.max_watts = self.volts * number(battery["max_amps"])
+        if "braking" in design:
+            self.max_charge_watts = self.volts * number(design["braking"]["max_charge_amps"])
 
     def torque(self, d, q):
         return 3 * self.poles * (self.magnet + (self.ld - self.lq) * d) * q / 2
@@ -40,6 +43,13 @@ class Motor:
             3 * (vd * vd + vq * vq) / self.volts**2,
             3 * (vd * d + vq * q) / 2 / self.max_watts,
         )
+
+    # The most that a braking pair uses of any limit, at this speed and at rest.
+    def braking_load(self, rpm, d, q):
+        shaft_watts = -self.torque(d, q) * self.number(PI) * rpm / 30
+        room_watts = self.max_charge_watts + 3 * self.ohms * (d * d + q * q) / 2
+        charge = shaft_watts / room_watts if q else 0
+        return max(self.load(rpm, d, q), self.load(0, d, q), charge)
 
     def loss(self, rpm, d, q):
         idle = self.iron[0] * rpm / 1000 + self.iron[1] * rpm * rpm / 1000**2
@@ -124,5 +134,63 @@ def check(path, shape, checks_every_loss):
         check_every_loss(rough, float(step), reached)
 
 
+# Each d current's first pair that clearly brakes this hard, if it's clearly permitted.
+def first_braking_pairs(motor, step, rpm, wanted):
+    for d in (-n * step for n in range(int(motor.max_amps / step) + 1)):
+        q = -math.ceil(wanted * (1 + 1e-9) / motor.torque(d, step)) * step
+        if motor.braking_load(rpm, d, q) <= 1 - 4e-7:
+            yield d, q
+
+
+def check_braking_rivals(motor, step, rpm, wanted, d, q, is_marked):
+    losses = [
+        motor.loss(rpm, rival_d, rival_q)
+        for rival_d, rival_q in first_braking_pairs(motor, step, rpm, wanted)
+        if -motor.torque(rival_d, rival_q + step) < wanted * (1 - 1e-9)
+    ]
+    if is_marked:
+        assert not losses, (rpm, wanted)
+        harder = first_braking_pairs(motor, step, rpm, -motor.torque(d, q))
+        assert all(-motor.torque(*pair) >= wanted * (1 - 1e-9) for pair in harder), (rpm, wanted)
+    else:
+        assert motor.loss(rpm, d, q) <= min(losses) * (1 + 1e-5), (rpm, wanted)
+
+
+# The design is the last one that was checked, with braking added.
+def check_braking(path, requests):
+    drive = Path("results/table.bin").read_bytes()
+    subprocess.run([os.environ["PROGRAM"], path, "braking"], check=True, timeout=20)
+    design = json.loads(path.read_text(), parse_float=Fraction)
+    exact, rough = Motor(design, Fraction), Motor(design, float)
+    data = Path("braking/table.bin").read_bytes()
+    assert data[: len(drive) + 4] == b"SCT2" + drive[4:] + struct.pack("<I", requests)
+
+    rows, _, milliamps, step_rpm, millinewton_meters = struct.unpack_from("<4HI", data, 4)
+    step = Fraction(milliamps, 1000)
+    entries = list(struct.iter_unpack("<hH", data[len(drive) + 4 :]))
+    assert len(entries) == rows * requests and set(entries[:requests]) == {(0, 0x8000)}
+    for n, (d_steps, word) in enumerate(entries[requests:], requests):
+        rpm = n // requests * step_rpm
+        wanted = Fraction((n % requests + 1) * millinewton_meters, 1000)
+        d, q, is_marked = d_steps * step, -(word & 0x7FFF) * step, word >= 0x8000
+        assert d <= 0 and exact.braking_load(rpm, d, q) <= 1, (rpm, wanted)
+        assert exact.torque(d, q) <= 0 and -exact.torque(d, q + step) < wanted, (rpm, wanted)
+        assert is_marked == (-exact.torque(d, q) < wanted), (rpm, wanted)
+        if n % (len(entries) // 41) == 0:
+            check_braking_rivals(rough, float(step), rpm, *map(float, (wanted, d, q)), is_marked)
+
+
+# The digest is of what the program wrote before it had braking.
+def check_unchanged(digest):
+    names = "table.bin", "table.csv", "efficiency.csv", "top_speed.csv"
+    contents = b"".join(Path("results", name).read_bytes() for name in names)
+    assert hashlib.sha256(contents).hexdigest() == digest
+
+
 check(HERE.parent / "examples/commuter.json", (61, 45), checks_every_loss=True)
+check_unchanged("348047082376270b1fc8a1578d60f1f8af814e7a9034d8717ec045dd416029e3")
+check_braking(HERE.parent / "examples/commuter_braking.json", 30)
+
 check(HERE / "largest.json", (256, 256), checks_every_loss=False)
+check_unchanged("5b30715fa4300c5533502f5ac42d74ce26c0bffe4218e701bfbb502bab42c3ee")
+check_braking(HERE / "largest_braking.json", 255)

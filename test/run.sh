@@ -23,6 +23,12 @@ commuter="$(dirname "$0")/../examples/commuter.json"
 expect_exit 0 "$PROGRAM" "$commuter" results
 expect_text out '61 speeds by 45 torques'
 
+# At 600 rpm, 5 Nm charges at 7 A, 10 Nm takes -29 A of d to stay within 10 A, and 15 Nm gets 12.
+expect_exit 0 "$PROGRAM" "$(dirname "$0")/../examples/commuter_braking.json" results
+expect_text results/table.csv '600,-5,-185,-1130,0,-5.000,-6.965,'
+expect_text results/table.csv '600,-10,-2934,-2008,0,-10.003,-9.999,'
+expect_text results/table.csv '600,-15,-3854,-2322,1,-12.000,-9.998,'
+
 expect_exit 2 "$PROGRAM" missing results
 expect_text err 'no such file or folder'
 
