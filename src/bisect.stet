@@ -10,6 +10,7 @@ pub fn highest_passing(top: Int, passes: fn(Int) -> Bool) -> Int? {
   var failing = top + 1, passing = top, stride = 1
   while passing >= 0 and not passes(passing) {
     invariant passing < failing <= top + 1 and stride >= 1 and (passing >= -1 or passing == top)
+    invariant failing == top + 1 or not passes(failing)
 
     failing = passing
     passing = max(passing - stride, -1)
@@ -18,6 +19,7 @@ pub fn highest_passing(top: Int, passes: fn(Int) -> Bool) -> Int? {
 
   while failing - passing > 1 {
     invariant failing == top + 1 or not passes(failing)
+    invariant passing < failing <= top + 1 and (passing < 0 or passes(passing))
 
     middle = passing + (failing - passing) / 2
     if passes(middle) { passing = middle } else { failing = middle }

@@ -1,5 +1,7 @@
 // A row's braking entries. Vector loops propose a pair for each request, and the rest is in exact
 // integers: the check of that pair, and the choice for a request that has none.
+part proofs/braking
+
 import cpu/simd512
 import ./band { Best, Targets }
 import ./braking_limits { is_permitted }
@@ -20,6 +22,7 @@ pub spec fn meets(design: Design, pair: Pair, wanted: Int) -> Bool {
 
 // No permitted pair meets the request, and this is the hardest braking that's weaker.
 pub spec fn is_fallback(design: Design, rpm: Int, pair: Pair, wanted: Int) -> Bool {
+  opaque
   spec_torque(design, pair) < wanted and every other: Pair {
     if is_permitted(design, rpm, other) {
       not meets(design, other, wanted)
@@ -65,6 +68,11 @@ pub fn build_row(design: Design, rpm: Rpm) -> List<Entry> {
   demands = List.filled_by(count, column => limits.requested_demand(design, column + 1))
   proposals = most_efficient(estimator, runs, demands)
   for column in reverse 0..count {
+    invariant row.size == count
+    invariant every done in column..count {
+      is_sound(design, rpm, limits.spec_requested_torque(design, done + 1), row[done])
+    }
+
     row[column] = if proposals[column] is some(pair) {
       if not passes_check(design, rpm, pair, column + 1) {
         panic("the search proposed an unsound pair")
@@ -72,9 +80,16 @@ pub fn build_row(design: Design, rpm: Rpm) -> List<Entry> {
 
       Entry { pair, is_unreachable: false }
     } else if column + 1 < count and falls_short(design, row[column + 1].pair, column + 1) {
+      proof fallback_serves_less(
+        design,
+        rpm,
+        row[column + 1].pair,
+        limits.spec_requested_torque(design, column + 2),
+        limits.spec_requested_torque(design, column + 1),
+      )
       row[column + 1]
     } else {
-      Entry { pair: fallback(design, rpm, estimator, runs, demands[column]), is_unreachable: true }
+      Entry { pair: fallback(design, rpm, estimator, runs, column + 1), is_unreachable: true }
     }
   }
 
@@ -82,6 +97,8 @@ pub fn build_row(design: Design, rpm: Rpm) -> List<Entry> {
 }
 
 fn falls_short(design: Design, pair: Pair, request: Size) -> Bool {
+  claim result == (spec_torque(design, pair) < limits.spec_requested_torque(design, request))
+
   limits.torque(design, pair) < limits.requested_torque(design, request)
 }
 
@@ -127,9 +144,17 @@ simd fn most_efficient(estimator: Estimator, runs: [Run], demands: [Demand]) -> 
 
 // If no pair meets a demand, each run is wholly below it or wholly above. So the hardest braking
 // that's weaker is at the top of a run.
-fn fallback(design: Design, rpm: Rpm, estimator: Estimator, runs: [Run], demand: Demand) -> Pair {
+fn fallback(design: Design, rpm: Rpm, estimator: Estimator, runs: [Run], request: Size) -> Pair {
+  proved require braking_runs.is_complete(design, rpm, runs)
+  claim is_permitted(design, rpm, result)
+  claim is_fallback(design, rpm, result, limits.spec_requested_torque(design, request))
+
+  demand = limits.requested_demand(design, request)
   var best = Pair { d: 0, q: 0 }, hardest = -1, least_loss = F32.infinity()
-  for run in runs {
+  for at, run in runs {
+    invariant hardest < 0 or (hardest == limits.demand_met(design, best) and hardest < demand)
+    invariant every done in runs[..at] { is_outside(design, done, hardest, demand) }
+
     flux = limits.torque_flux(design, run.d)
     met = run.high * flux
     if met >= demand {
@@ -146,5 +171,19 @@ fn fallback(design: Design, rpm: Rpm, estimator: Estimator, runs: [Run], demand:
     panic("no pair coasts at this speed")
   }
 
+  proof nothing_is_between(
+    design,
+    rpm,
+    runs,
+    best,
+    demand,
+    limits.spec_requested_torque(design, request),
+  )
   best
+}
+
+// Its pairs are all as weak as `hardest`, or all a whole step beyond the demand.
+spec fn is_outside(design: Design, run: Run, hardest: Int, demand: Int) -> Bool {
+  flux = limits.torque_flux(design, run.d)
+  run.high * flux <= hardest or (run.low - 1) * flux >= demand
 }

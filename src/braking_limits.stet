@@ -2,6 +2,8 @@
 //
 // A braking pair's q current is zero or negative, and a Pair holds its size, as table.bin does. So
 // `limits.torque` of that Pair is how hard it brakes.
+part proofs/braking_limits
+
 import ./design { Design, Rpm }
 import ./limits { Pair }
 
@@ -11,6 +13,7 @@ pub spec fn is_within_charging_limit(design: Design, rpm: Int, pair: Pair) -> Bo
 }
 
 pub spec fn keeps_four_limits(design: Design, rpm: Int, pair: Pair) -> Bool {
+  opaque
   limits.are_within_limits(design, rpm, pair.d, -pair.q)
     and is_within_charging_limit(design, rpm, pair)
 }
@@ -28,6 +31,7 @@ pub spec fn is_permitted(design: Design, rpm: Int, pair: Pair) -> Bool {
 pub fn permits(design: Design, rpm: Rpm, pair: Pair) -> Bool {
   claim result == is_permitted(design, rpm, pair)
 
+  proof ends_decide(design, rpm, pair)
   pair.d <= 0
     and limits.torque(design, pair) >= 0
     and keeps_three_limits(design, 0, pair)
@@ -36,6 +40,8 @@ pub fn permits(design: Design, rpm: Rpm, pair: Pair) -> Bool {
 }
 
 pub inline fn keeps_three_limits(design: Design, rpm: Rpm, pair: Pair) -> Bool {
+  claim result == limits.are_within_limits(design, rpm, pair.d, -pair.q)
+
   limits.permits_currents(design, rpm, pair.d, -pair.q)
 }
 
@@ -43,9 +49,26 @@ pub inline fn keeps_three_limits(design: Design, rpm: Rpm, pair: Pair) -> Bool {
 pub inline fn overcharges(design: Design, rpm: Rpm, pair: Pair) -> Bool {
   claim result == not is_within_charging_limit(design, rpm, pair)
 
+  proof power_multiplies_out(design, rpm, pair)
   id = limits.milliamps(design, pair.d)
   iq = limits.milliamps(design, pair.q)
   shaft = limits.field_speed(design, rpm) * iq * limits.torque_flux(design, pair.d)
   windings = limits.phase_resistance(design) * (id * id + iq * iq)
   3 * (shaft - windings) > 2 * limits.supply_voltage(design) * design.max_charge_amps().units
+}
+
+pub spec fn drawn_power(design: Design, rpm: Int, pair: Pair) -> Int {
+  limits.spec_power(design, rpm, pair.d, -pair.q)
+}
+
+pub spec fn squared_length(x: Int, y: Int) -> Int {
+  opaque
+  x * x + y * y
+}
+
+pub spec fn squared_voltage(design: Design, rpm: Int, pair: Pair) -> Int {
+  squared_length(
+    limits.spec_vd(design, rpm, pair.d, -pair.q),
+    limits.spec_vq(design, rpm, pair.d, -pair.q),
+  )
 }

@@ -87,6 +87,7 @@ fn lowest_voltage_line(design: Design, rpm: Rpm) -> i128 {
   bend = (resistance * resistance + reactance * reactance) * design.axes.step_amps.units
   start = reactance * speed * limits.d_flux(design, 0)
   lowest = (-start).floor_div(bend)
+  prove resistance == limits.spec_resistance(design) and speed == limits.spec_speed(design, rpm)
   prove every d: DSteps { voltage_slope(design, rpm, d) == bend * d + start }
   prove every d: DSteps { (d <= lowest) == (bend * d + start <= 0) } by {
     if d <= lowest { mul_monotonic(d, lowest, bend) } else { mul_monotonic(lowest + 1, d, bend) }

@@ -3,6 +3,7 @@
 import parallel
 import ./band { Row }
 import ./braking
+import ./braking_limits
 import ./design { Design, Rpm }
 import ./grid { Grid, Region }
 import ./limits { Demand, Pair }
@@ -200,4 +201,48 @@ proof fn no_request_makes_no_torque(design: Design, rpm: Int, entry: Entry) {
   pair = entry.pair
   per_step = limits.spec_torque(design, Pair { d: pair.d, q: 1 })
   prove limits.spec_torque(design, pair) == per_step * pair.q
+}
+
+// No braking entry breaks any of the four limits at its row's speed, or at any slower one.
+pub proof fn braking_is_safe_up_to_its_speed(table: Table, index: Int, column: Int, rpm: Int) {
+  require 0 <= index < table.rows.size, 0 <= column < table.design.braking_count()
+  require 0 <= rpm <= index * table.design.axes.step_rpm
+  claim braking_limits.keeps_four_limits(table.design, rpm, table.braking_entry(index, column).pair)
+
+  prove braking.is_sound_row(
+    table.design,
+    index * table.design.axes.step_rpm,
+    table.braking_rows[index],
+  )
+}
+
+// A braking entry never drives, and is never a whole step of q harder than its request.
+pub proof fn braking_never_lurches(table: Table, index: Int, column: Int) {
+  require 0 <= index < table.rows.size, 0 <= column < table.design.braking_count()
+
+  spec design = table.design
+  spec pair = table.braking_entry(index, column).pair
+  spec one_step = limits.spec_torque(design, Pair { d: pair.d, q: 1 })
+  spec wanted = limits.spec_requested_torque(design, column + 1)
+  claim pair.d <= 0 and limits.spec_torque(design, pair) >= 0
+  claim limits.spec_torque(design, pair) < wanted + max(one_step, 0)
+
+  prove braking.is_sound_row(design, index * design.axes.step_rpm, table.braking_rows[index])
+  prove limits.spec_torque(design, pair) == one_step * pair.q
+}
+
+// A braking request is marked just when the scooter is at rest, or no permitted pair meets it.
+pub proof fn marks_only_braking_that_cannot_be_met(table: Table, index: Int, column: Int) {
+  require 0 <= index < table.rows.size, 0 <= column < table.design.braking_count()
+
+  spec design = table.design
+  spec rpm = index * design.axes.step_rpm
+  spec wanted = limits.spec_requested_torque(design, column + 1)
+  claim table.braking_entry(index, column).is_unreachable
+    == (rpm == 0 or every pair: Pair {
+      not (braking_limits.is_permitted(design, rpm, pair) and braking.meets(design, pair, wanted))
+    })
+
+  prove braking.is_sound_row(design, rpm, table.braking_rows[index])
+  prove braking.is_sound(design, rpm, wanted, table.braking_entry(index, column))
 }

@@ -98,5 +98,7 @@ pub fn Design.braking_count(self) -> Int {
 
 // A design without braking never charges its battery.
 pub fn Design.max_charge_amps(self) -> ChargeAmps {
+  claim if @braking is some(section) { result == section.max_charge_amps }
+
   if @braking is some(section) { section.max_charge_amps } else { 0 }
 }
