@@ -68,7 +68,6 @@ pub fn build_row(design: Design, rpm: Rpm) -> List<Entry> {
   demands = List.filled_by(count, column => limits.requested_demand(design, column + 1))
   proposals = most_efficient(estimator, runs, demands)
   for column in reverse 0..count {
-    invariant row.size == count
     invariant every done in column..count {
       is_sound(design, rpm, limits.spec_requested_torque(design, done + 1), row[done])
     }

@@ -49,7 +49,6 @@ pub inline fn keeps_three_limits(design: Design, rpm: Rpm, pair: Pair) -> Bool {
 pub inline fn overcharges(design: Design, rpm: Rpm, pair: Pair) -> Bool {
   claim result == not is_within_charging_limit(design, rpm, pair)
 
-  proof power_multiplies_out(design, rpm, pair)
   id = limits.milliamps(design, pair.d)
   iq = limits.milliamps(design, pair.q)
   shaft = limits.field_speed(design, rpm) * iq * limits.torque_flux(design, pair.d)

@@ -228,8 +228,6 @@ fn most_charging_q(design: Design, rpm: Rpm, d: DSteps, top: QSteps) -> QSteps {
     2 * drawn_power(design, rpm, Pair { d, q })
       == 2 * drawn_power(design, rpm, Pair { d, q: 0 })
         + 3 * design.axes.step_amps.units * parabola(bend, pull, q)
-  } by {
-    power_is_a_parabola(design, rpm, Pair { d, q }, bend, pull)
   }
 
   lowest_point(bend, pull, top)
@@ -252,13 +250,6 @@ fn lowest_point(bend: i128, pull: i128, top: QSteps) -> QSteps {
 
   nearest = (pull + bend / 2).floor_div(bend)
   prove (2 * nearest - 1) * bend <= 2 * pull <= (2 * nearest + 1) * bend
-  prove every from in 0..=top {
-    every q in 0..=top {
-      if is_between(from, q, nearest) { parabola(bend, pull, q) <= parabola(bend, pull, from) }
-    }
-  } by {
-    if is_between(from, q, nearest) { parabola_falls(bend, pull, from, q, nearest) }
-  }
 
   Int(nearest.clamp(0, top))
 }

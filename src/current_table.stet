@@ -228,7 +228,6 @@ pub proof fn braking_never_lurches(table: Table, index: Int, column: Int) {
   claim limits.spec_torque(design, pair) < wanted + max(one_step, 0)
 
   prove braking.is_sound_row(design, index * design.axes.step_rpm, table.braking_rows[index])
-  prove limits.spec_torque(design, pair) == one_step * pair.q
 }
 
 // A braking request is marked just when the scooter is at rest, or no permitted pair meets it.
@@ -244,5 +243,4 @@ pub proof fn marks_only_braking_that_cannot_be_met(table: Table, index: Int, col
     })
 
   prove braking.is_sound_row(design, rpm, table.braking_rows[index])
-  prove braking.is_sound(design, rpm, wanted, table.braking_entry(index, column))
 }

@@ -197,7 +197,6 @@ pub inline fn permits_currents(design: Design, rpm: Rpm, d: DSteps, q: DSteps) -
   prove resistance == spec_resistance(design)
     and speed == spec_speed(design, rpm)
     and supply == spec_supply(design)
-  prove vd == spec_vd(design, rpm, d, q) and vq == spec_vq(design, rpm, d, q)
   prove 3 * (vd * id + vq * iq) == spec_power(design, rpm, d, q)
   can_supply(supply, vd, vq)
     and 3 * (vd * id + vq * iq) <= 2 * supply * design.battery.max_amps.units
@@ -235,10 +234,6 @@ pub proof fn slower_is_safe(design: Design, rpm: Int, slower: Int, pair: Pair) {
   slow = slower * design.motor.pole_pairs * speed_per_rpm
   fast = rpm * design.motor.pole_pairs * speed_per_rpm
   prove flux_d * iq - flux_q * id >= 0
-  prove spec_vd(design, slower, pair.d, pair.q) == resistance * id - slow * flux_q
-  prove spec_vq(design, slower, pair.d, pair.q) == resistance * iq + slow * flux_d
-  prove spec_vd(design, rpm, pair.d, pair.q) == resistance * id - fast * flux_q
-  prove spec_vq(design, rpm, pair.d, pair.q) == resistance * iq + fast * flux_d
   prove spec_power(design, slower, pair.d, pair.q)
     == 3 * ((resistance * id - slow * flux_q) * id + (resistance * iq + slow * flux_d) * iq)
   prove spec_power(design, rpm, pair.d, pair.q)

@@ -59,13 +59,6 @@ fn braking_part(table: Table) -> List<u8> {
   bytes.put_le32(u32(width))
   for n in 0..table.rows.size * width {
     invariant bytes.size == count_size + entry_size * n
-    invariant every done in 0..n {
-      holds_entry(
-        bytes,
-        count_size + entry_size * done,
-        table.braking_entry(done / width, done % width),
-      )
-    }
 
     put_entry(edit bytes, table.braking_entry(n / width, n % width))
   }

@@ -27,10 +27,8 @@ proof fn nothing_is_between(
         or (spec_torque(design, other) >= wanted and not meets(design, other, wanted))
     }
   } by {
-    limits.demand_orders_torque(design, other, best)
     flux = limits.torque_flux(design, other.d)
     if other.q > 0 and flux > 0 {
-      prove braking_runs.is_useful(design, rpm, other)
       prove every run in runs {
         if run.has(other) { other.q * flux <= hardest or (other.q - 1) * flux >= demand }
       } by {
@@ -50,9 +48,6 @@ proof fn is_too_hard(design: Design, pair: Pair, demand: Int, wanted: Int) {
   require wanted <= demand * limits.torque_per_demand(design)
 
   claim spec_torque(design, pair) >= wanted and not meets(design, pair, wanted)
-
-  limits.demand_orders_torque(design, Pair { d: pair.d, q: pair.q - 1 }, pair)
-  mul_monotonic(demand, (pair.q - 1) * flux, limits.torque_per_demand(design))
 }
 
 // A pair that met the lesser request would meet the greater too, or be a better fallback for it.

@@ -16,7 +16,6 @@ pub proof fn slower_draws_more(design: Design, rpm: Int, slower: Int, pair: Pair
   claim drawn_power(design, rpm, pair) <= drawn_power(design, slower, pair)
 
   power_multiplies_out(design, rpm, pair)
-  power_multiplies_out(design, slower, pair)
   drag = design.axes.step_amps.units * limits.demand_met(design, pair)
   mul_monotonic(limits.spec_speed(design, slower), limits.spec_speed(design, rpm), drag)
 }
@@ -49,10 +48,6 @@ proof fn voltage_is_largest_at_an_end(design: Design, rpm: Int, slower: Int, pai
   dy = limits.d_flux(design, pair.d)
   slow = limits.spec_speed(design, slower)
   fast = limits.spec_speed(design, rpm)
-  prove limits.spec_vd(design, slower, pair.d, -pair.q) == x + slow * dx
-  prove limits.spec_vq(design, slower, pair.d, -pair.q) == y + slow * dy
-  prove limits.spec_vd(design, rpm, pair.d, -pair.q) == x + fast * dx
-  prove limits.spec_vq(design, rpm, pair.d, -pair.q) == y + fast * dy
   length_is_largest_at_an_end(x, y, dx, dy, slow, fast)
 }
 
