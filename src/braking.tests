@@ -1,4 +1,6 @@
 import random
+import sim
+import tasks
 import ./design { Braking, Motor }
 import ./every_line
 import ./grid { Grid }
@@ -53,6 +55,17 @@ test "the check refuses each kind of unsound pair" {
   expect not passes_check(round_braking, 100, Pair { d: 0, q: 11 }, 1)    // a step too hard
   expect not passes_check(round_braking, 600, Pair { d: 0, q: 10 }, 1)    // overcharges
   expect not passes_check(round_braking, 100, Pair { d: -18, q: 10 }, 1)  // too much current
+}
+
+test "a request that can be met is never given a fallback" {
+  runs = braking_runs.find(round_braking, 500)
+  estimator = Estimator(round_braking, 500)
+  expect fallback(round_braking, 500, estimator, runs, 2) == Pair { d: -13, q: 12 }
+
+  sim.allow_panics(1)
+  expect tasks.isolated(
+    () => fallback(round_braking, 500, estimator, runs, 1)
+  ) fails tasks.StopReport { .. }
 }
 
 test "braking changes no drive entry" (seed: u64, is_extreme: Bool) {
