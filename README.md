@@ -2,7 +2,8 @@
 
 A command that finds the most efficient motor currents for every speed and torque, and writes them
 as a compact table for a scooter's controller. The q current mainly makes torque, and a negative d
-current weakens the magnets' field to allow more speed.
+current weakens the magnets' field to allow more speed. A design may also ask for
+[braking](#braking).
 
     $ stet build
     $ tmp/main examples/commuter.json tmp/commuter
@@ -18,9 +19,9 @@ current weakens the magnets' field to allow more speed.
 It exits with 2 for a bad command line or design, and with 3 if it can't write its results.
 
 ## The design
-Start from [examples/commuter.json](examples/commuter.json). Every field is required. Pole pairs and
-rpm are whole numbers, and the rest have up to three decimal places. Currents and flux are peak
-values for one phase.
+Start from [examples/commuter.json](examples/commuter.json). Every field is required, though the
+`braking` section may be left out. Pole pairs and rpm are whole numbers, and the rest have up to
+three decimal places. Currents and flux are peak values for one phase.
 
 | Field | Range | Meaning |
 |-|-|-|
@@ -35,16 +36,55 @@ values for one phase.
 | axes.step_rpm, max_rpm | up to 60,000 | The rows. The end is 1 to 255 whole steps |
 | axes.step_newton_meters, max_newton_meters | up to 1,000 | The columns, likewise |
 | axes.step_amps | up to 50 | What 1 means in the table. motor.max_amps is 1 to 32,767 times this |
+| braking.max_charge_amps | 0 to 1,000 | The most that may be returned to the battery at `min_volts` |
+| braking.max_newton_meters | up to 1,000 | The hardest braking request. It's 1 to 255 whole times axes.step_newton_meters |
 
 The motor is the usual steady-state model, whose equations are in [src/limits.stet](src/limits.stet).
 It has no saturation, heating or inverter loss.
+
+## Braking
+Don't brake by negating a drive entry, which can charge the battery too hard. With a `braking`
+section, each row gains a braking request for every step of torque, from one step up. The rows, the
+drive entries and top_speed.csv stay as they are.
+
+    $ tmp/main examples/commuter_braking.json tmp/commuter
+    61 speeds by 45 torques, with 1199 marked unreachable
+    Braking: 61 speeds by 30 torques, with 629 marked unreachable
+
+- A braking pair has d and q both zero or negative, and makes no forward torque. It's *permitted* in
+  a row if, at that speed and every slower one, it keeps the three limits and returns at most
+  `min_volts` times `max_charge_amps`. Slow braking draws from the battery, so `battery.max_amps`
+  limits it too.
+- A pair *meets* a request if it brakes at least that hard, and wouldn't with one step less of q. The
+  entry is the permitted pair that meets it with the least loss.
+- If none does, the request is marked, and gets the hardest permitted braking that's weaker, which
+  may be none. A harder request in the same row may still be met, so read each entry's own mark.
+- At 0 rpm, braking would push the scooter backward, so every request is marked, with no current.
+
+**Braking can heat the windings.** Where the charging limit binds, an entry uses extra d current to
+burn the surplus in them, and with a limit of 0 they burn all of it. For the example at 600 rpm:
+
+| Request | Gets | d current | Charges at | Heat in the windings |
+|-|-|-|-|-|
+| 5 Nm | 5.0 Nm | -1.9 A | 7.0 A | 22 W |
+| 10 Nm | 10.0 Nm | -29.3 A | 10.0 A | 209 W |
+| 15 Nm, marked | 12.0 Nm | -38.5 A | 10.0 A | 334 W |
+
+Only the limits on current and voltage bound that heat, since the model has no temperature. On a long
+descent it lasts as long as the braking, so compare table.csv's `copper_w` with what the motor can
+shed.
+
+In table.csv, each speed's braking lines come before its drive lines, hardest first. The request, q
+and torque carry their signs, and the battery's current is negative when it's charging.
+efficiency.csv has columns in the same order, headed like `-0.5 Nm`. Braking efficiency is the power
+returned over that power plus the copper and iron loss, or 0 if none is returned.
 
 ## table.bin
 All numbers are little-endian.
 
 | Offset | Type | Value |
 |-|-|-|
-| 0 | 4 bytes | `SCT1` |
+| 0 | 4 bytes | `SCT1`, or `SCT2` with braking |
 | 4 | u16 | Rows |
 | 6 | u16 | Columns |
 | 8 | u16 | A step of current, in mA |
@@ -52,6 +92,14 @@ All numbers are little-endian.
 | 12 | u32 | A step of torque, in mN·m |
 | 16 + 4 × (row × columns + column) | i16 | The d current, in steps |
 | 2 bytes after that | u16 | The q current, in steps, in bits 0 to 14. Bit 15 marks an unreachable request, which gets the most torque that's permitted |
+
+`SCT2` goes on from the end of those drive entries, at `end` = 16 + 4 × rows × columns.
+
+| Offset | Type | Value |
+|-|-|-|
+| end | u32 | The count of braking requests in a row |
+| end + 4 + 4 × (row × count + n) | i16 | The d current for n + 1 steps of braking torque |
+| 2 bytes after that | u16 | The size of the q current, which the controller negates, in bits 0 to 14. Bit 15 marks a request that can't be met |
 
 Between two rows, a controller should use the faster one. The table promises nothing above its last
 row, or for a blend of entries.
@@ -63,15 +111,21 @@ torque, for 16 speeds or 16 d currents at a time. They start at an estimate of t
 and go outward until a bound shows that no pair further out can win ([src/grid.stet](src/grid.stet)
 says why). A pair that's too near a limit for floats to tell is settled in exact integers.
 
+Braking's permitted pairs can have gaps, so that search tries every d current. It finds each one's
+permitted runs of q in exact integers ([src/braking_runs.stet](src/braking_runs.stet)), and a SIMD loop
+compares their losses for 16 requests at a time.
+
 | On four cores | Time | Memory |
 |-|-|-|
 | examples/commuter.json | 3 ms | 3.0 MB |
 | A sweep of 60 hub motors, with 128 to 256 speeds and torques | 0.4 s in all | 3.4 MB |
 | test/largest.json, with 256 speeds, 256 torques and 1.7 billion pairs at each speed | 12 ms | 3.4 MB |
+| examples/commuter_braking.json | 12 ms | 3.7 MB |
+| test/largest_braking.json, which adds 255 braking requests to the largest | 0.5 s | 11 MB |
 
 Over half of the sweep's time goes to writing and syncing the files, and it takes about 4% longer
 without AVX-512. A motor whose loss hardly changes with its d current has many more pairs to compare.
-The slowest one found takes 1.4 s.
+The slowest one found takes 1.4 s. Braking has added at most 0.7 s.
 
 ## What's proved, checked and tested
 The vector search isn't proved. It proposes pairs, and checks in exact integers accept them or stop
@@ -80,23 +134,31 @@ means by the motor's equations with pi rounded up to 355/113, for the pairs that
 "Torque" is what the currents make, before iron loss takes its share from the shaft.
 
 **Checked on every run,** before any file is replaced:
-- Every entry is within the motor's current limit and the battery's current and voltage limits.
-- An entry is marked just when no permitted pair reaches its request.
-- No permitted pair gives more torque than a marked entry.
-- No entry brakes, or has a step of q current that its request doesn't need.
+- Every drive entry is within the motor's current limit and the battery's current and voltage limits.
+- A drive entry is marked just when no permitted pair reaches its request.
+- No permitted pair gives more torque than a marked drive entry.
+- No drive entry brakes, or has a step of q current that its request doesn't need.
 - The table ends before `max_rpm` only where every pair brakes or breaks a limit.
 - A permitted pair makes each torque at its top speed, and none does 1 rpm faster, up to `max_rpm`.
+- Above 0 rpm, every braking entry is permitted, and an unmarked one meets its request.
+- Above 0 rpm, a braking request is marked only if no permitted pair meets it.
 
 **Proved:**
 - No table or top speed can be made without passing those checks, and they decide exactly. The test
-  of the limits can't overflow.
-- Each entry is also within the limits at every lower rpm, and a request for no torque makes none.
+  of the three limits can't overflow. That braking's other arithmetic doesn't is only tested, and an
+  overflow would stop the program.
+- Each drive entry is also within the limits at every lower rpm, and a request for no torque makes
+  none.
+- Each braking entry keeps all four limits at every whole rpm from its row's down to rest. It never
+  drives, and never brakes a whole step of q harder than its request.
+- A marked braking entry has the hardest permitted braking that's weaker than its request. At 0 rpm
+  they're all marked, with no current.
 - The motor can make each torque at every whole rpm up to its top speed, and at no faster one up to
   `max_rpm`. Writing those speeds as CSV is only tested.
 - The encoded table has the header's numbers and just those entries, laid out as above. Saving those
   bytes is only tested.
 
-**Proved in part:** that the search may stop where it does.
+**Proved in part:** that the drive's search may stop where it does.
 - In exact arithmetic, once a d current breaks a limit or loses more than the best pair, even with a
   fractional q, no pair beyond it can win ([src/convexity.stet](src/convexity.stet)). That the loops
   follow this rule is only tested.
@@ -108,12 +170,14 @@ means by the motor's equations with pi rounded up to 355/113, for the pairs that
 generated motors from across the ranges:
 - The losses are the least possible, within 0.001%. Nothing checks this on a run. On coarse grids
   the plain version visits every pair. On fine ones, and for sampled entries of full-size tables, it
-  tries every d current.
+  tries every d current. For braking it covers coarse grids, and fine ones are compared with a search
+  of every d current that shares the program's limits.
 - The equations are the textbook's, and the reported losses and efficiencies follow them.
 
 The rest is only tested too:
 - The search ends, and picks the very pairs that a search of every d current does, ties included.
 - The CSV files are byte for byte what plain formatting writes.
+- The two designs without braking that are named above give the same bytes as before it was added.
 - The design is read or refused as above.
 - A run that can't write one of the four files replaces none. They stay together if the folder is
   moved, or if two runs share it.
@@ -122,4 +186,5 @@ The rest is only tested too:
 
 A script reads the built program's table.bin, for the example and at the largest size, and checks
 every entry's limits and mark in exact fractions. It also tries every d current for a lower loss, for
-each entry that the example reaches and for a spread of the largest table's.
+each entry that the example reaches and for a spread of the largest table's. With braking, it checks
+every entry's four limits and mark in the same way, and tries every d current for a spread of them.
