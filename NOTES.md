@@ -1,7 +1,11 @@
 # Notes
 
 ## Open questions
-None.
+- **Is it right that an entry which doesn't brake may be hotter than `max_winding_watts`?** At high
+  speed, even no braking takes d current, or the magnets would exceed the battery's voltage. The
+  commuter example burns 251.6 W that way at 1,500 rpm. With a lower cap, no entry can keep both the
+  cap and rule 1, and the ticket keeps the rows. For now rule 1 wins, as rule 8 says. The other ways
+  out are to end the table sooner, or to refuse the design.
 
 ## Rules that must always hold
 1. No entry, as the integers that my controller reads, exceeds the motor's current, the battery's
@@ -18,12 +22,18 @@ None.
 5. I never get a lurch: no drive entry brakes, no braking entry drives, a closed throttle makes no
    torque, and no entry is a whole step of q current beyond my request.
 6. The motor can make each torque at the top speed that's listed for it, and not 1 rpm faster.
-7. A design without braking gives the same bytes as it did before there was braking, as fast.
+7. A design without braking gives the same bytes as it did before there was braking, as fast. One
+   without `max_winding_watts` gives the same bytes as it did before there was a cap, as fast.
+8. No entry brakes with more heat in the windings than my cap. Heat is the exact copper loss, and may
+   equal the cap. The cap is one of the limits on braking's permitted pairs, and not on the drive's.
+   If a marked request has no permitted pair that's weaker, not even one that coasts, it coasts with
+   the least heat that rule 1 allows. No other braking entry is over the cap.
 
 ## Other rules
 - A drive entry's q current is never negative. Its d current may be positive, where that's the better
   pair, as it is for a motor whose d inductance is the larger. A braking entry has neither positive.
-- Of the pairs that give a marked entry's torque, it has the one with the least loss.
+- Of the permitted pairs that give a marked entry's torque, it has the one with the least loss. So a
+  braking entry that coasts keeps to the cap if it can, even where more d current would lose less.
 - If two pairs' losses are too close to tell apart, a d current of zero or below wins, and then the
   one that's nearer to zero.
 - The table ends at the last speed where a pair that doesn't brake is permitted, and the command says
@@ -35,7 +45,7 @@ None.
 - A number in table.csv that rounds to zero has no sign.
 - Top speeds stop at `max_rpm`, and top_speed.csv has a column that says which did.
 - A design with an unknown field, or a number that would have to be rounded, is refused. So is
-  `"braking": null`.
+  a null for `braking` or for its `max_winding_watts`.
 - The output folder is made if it's missing, and the four files in it are replaced, unless one of
   them is the design. Two runs into one folder take turns.
 - If the folder is moved during a run, the four files stay together.
