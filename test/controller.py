@@ -180,17 +180,19 @@ def check_braking(path, requests):
             check_braking_rivals(rough, float(step), rpm, *map(float, (wanted, d, q)), is_marked)
 
 
-# The digest is of what the program wrote before it had braking.
-def check_unchanged(digest):
+# The digest is of what the program wrote before it had braking, or before braking had a cap.
+def check_unchanged(folder, digest):
     names = "table.bin", "table.csv", "efficiency.csv", "top_speed.csv"
-    contents = b"".join(Path("results", name).read_bytes() for name in names)
+    contents = b"".join(Path(folder, name).read_bytes() for name in names)
     assert hashlib.sha256(contents).hexdigest() == digest
 
 
 check(HERE.parent / "examples/commuter.json", (61, 45), checks_every_loss=True)
-check_unchanged("348047082376270b1fc8a1578d60f1f8af814e7a9034d8717ec045dd416029e3")
+check_unchanged("results", "348047082376270b1fc8a1578d60f1f8af814e7a9034d8717ec045dd416029e3")
 check_braking(HERE.parent / "examples/commuter_braking.json", 30)
+check_unchanged("braking", "86a5b1767b8a5c1e3c1feed7a21c87b43eb2e896e91fbcb6480eb56add99fc85")
 
 check(HERE / "largest.json", (256, 256), checks_every_loss=False)
-check_unchanged("5b30715fa4300c5533502f5ac42d74ce26c0bffe4218e701bfbb502bab42c3ee")
+check_unchanged("results", "5b30715fa4300c5533502f5ac42d74ce26c0bffe4218e701bfbb502bab42c3ee")
 check_braking(HERE / "largest_braking.json", 255)
+check_unchanged("braking", "f92bffbfe658f746082d86e689fbdc58b50eda5abbe56c7f847f6713f6eeef87")
