@@ -46,6 +46,7 @@
 - Top speeds stop at `max_rpm`, and top_speed.csv has a column that says which did.
 - A design with an unknown field, or a number that would have to be rounded, is refused. So is
   a null for `braking` or for its `max_winding_watts`.
+- A `max_winding_watts` in quotes is refused, though the other decimals may be in quotes.
 - The output folder is made if it's missing, and the four files in it are replaced, unless one of
   them is the design. Two runs into one folder take turns.
 - If the folder is moved during a run, the four files stay together.

@@ -51,7 +51,11 @@ pub data Axes {
 
 // Each row gains a braking request for each step of torque, from one step up to
 // `max_newton_meters`.
-pub data Braking { max_charge_amps: ChargeAmps, max_newton_meters: NewtonMeters }
+pub data Braking {
+  max_charge_amps: ChargeAmps,
+  max_newton_meters: NewtonMeters,
+  max_winding_watts: Watts? = none,  // the cap on a braking pair's copper loss
+}
 
 pub data Design { motor: Motor, battery: Battery, axes: Axes, braking: Braking? = none }
   where 1 <= motor.max_amps.units / axes.step_amps.units <= max_current_steps,
@@ -60,6 +64,7 @@ pub data Design { motor: Motor, battery: Battery, axes: Axes, braking: Braking? 
     "braking.max_newton_meters must be 1 to 255 times axes.step_newton_meters, exactly"
 
 pub Design is Json { null_is_none = false }
+pub Braking is Json { null_is_none = false }
 
 fn is_whole_axis(end: Int, step: Int) -> Bool {
   step > 0 and end % step == 0 and 1 <= end / step <= max_axis_steps
@@ -71,7 +76,17 @@ fn fits_axes(braking: Braking?, axes: Axes) -> Bool {
 }
 
 // A misspelled name is refused, and so is a number that would have to be rounded.
-pub fn parse(source: [u8]) -> Design { json.decode_strict<Design>(source) }
+pub fn parse(source: [u8]) -> Design {
+  design = json.decode_strict<Design>(source)
+
+  // The decoder also takes a Decimal in quotes, but the cap has to be a number.
+  if design.max_winding_watts() is not none {
+    document = json.parse(source)
+    _ = document.at("braking").at("max_winding_watts").float()
+  }
+
+  design
+}
 
 pub fn Axes.speed_count(self) -> Int {
   claim (result - 1) * @step_rpm == @max_rpm
@@ -101,4 +116,10 @@ pub fn Design.max_charge_amps(self) -> ChargeAmps {
   claim if @braking is some(section) { result == section.max_charge_amps }
 
   if @braking is some(section) { section.max_charge_amps } else { 0 }
+}
+
+pub fn Design.max_winding_watts(self) -> Watts? {
+  claim if @braking is some(section) { result == section.max_winding_watts }
+
+  @braking?.max_winding_watts
 }

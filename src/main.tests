@@ -381,3 +381,36 @@ test "says what's wrong with a braking section" with scenarios {
     expect read_file_bytes("out/table.bin") is none
   })
 }
+
+table CapMistake | watts: Str  | message: Str {
+  negative       | "-1"        | "must be 0 to 10000"
+  barely_below   | "-0.001"    | "must be 0 to 10000"
+  huge           | "10000.001" | "must be 0 to 10000"
+  too_precise    | "275.0001"  | "must have at most 3 digits after the point"
+  null_cap       | "null"      | "is null"
+  quoted         | `"275"`     | "must be a number"
+  flag           | "true"      | "must be a number"
+  list           | "[275]"     | "must be a number"
+}
+
+fn commuter_with_cap(watts: Str) -> Text {
+  last_field = `"max_newton_meters": 15`
+  commuter_braking.replace(last_field, last_field + `, "max_winding_watts": ` + watts)
+}
+
+test "says what's wrong with a cap on heat" with scenarios {
+  mistake = each(CapMistake.all)
+  with_tool(() => {
+    write_file("bad.json", commuter_with_cap(mistake.watts))
+    expect run_command("bad.json out")
+      == refusal("the design is invalid: \"braking.max_winding_watts\": {mistake.message}")
+    expect read_file_bytes("out/table.bin") is none
+  })
+}
+
+test "a cap on heat is optional, and is read exactly" {
+  expect design.parse(commuter_braking).max_winding_watts() is none
+
+  (text, milliwatts) = each(("0", 0), ("14.999", 14_999), ("10000", 10_000_000))
+  expect design.parse(commuter_with_cap(text)).max_winding_watts()?.units == milliwatts
+}
