@@ -4,14 +4,14 @@ part proofs/braking
 
 import cpu/simd512
 import ./band { Best, Targets }
-import ./braking_limits { is_permitted }
+import ./braking_limits { is_permitted, is_safe }
 import ./braking_runs { Run }
 import ./current_table { Entry }
-import ./design { Design, Rpm }
+import ./design { Design, Rpm, max_current_steps }
 import ./estimates { Estimator }
 import ./grid
 import ./guesses { lanes }
-import ./limits { Demand, Pair, spec_torque }
+import ./limits { DSteps, Demand, Pair, spec_torque }
 
 // It brakes at least this hard, and wouldn't with one step less of q.
 pub spec fn meets(design: Design, pair: Pair, wanted: Int) -> Bool {
@@ -31,6 +31,16 @@ pub spec fn is_fallback(design: Design, rpm: Int, pair: Pair, wanted: Int) -> Bo
   }
 }
 
+// At speed, even coasting takes d current to keep the voltage limit, and that may be over the cap
+// on heat. The voltage limit comes first, so an entry may always coast with the least d that's
+// safe.
+pub spec fn is_coolest_coasting(design: Design, rpm: Int, pair: Pair) -> Bool {
+  opaque
+  pair.q == 0 and is_safe(design, rpm, pair) and every d: DSteps {
+    if d > pair.d { not is_safe(design, rpm, Pair { d, q: 0 }) }
+  }
+}
+
 // At rest, braking would push the scooter backward.
 const at_rest = Entry { pair: Pair { d: 0, q: 0 }, is_unreachable: true }
 
@@ -39,12 +49,12 @@ pub spec fn is_sound(design: Design, rpm: Int, wanted: Int, entry: Entry) -> Boo
     return entry.is_unreachable and entry.pair.d == 0 and entry.pair.q == 0
   }
 
-  is_permitted(design, rpm, entry.pair)
-    and if entry.is_unreachable {
-      is_fallback(design, rpm, entry.pair, wanted)
-    } else {
-      meets(design, entry.pair, wanted)
-    }
+  if entry.is_unreachable {
+    is_fallback(design, rpm, entry.pair, wanted)
+      and (is_permitted(design, rpm, entry.pair) or is_coolest_coasting(design, rpm, entry.pair))
+  } else {
+    is_permitted(design, rpm, entry.pair) and meets(design, entry.pair, wanted)
+  }
 }
 
 // The gentlest request is first, and it's for one step of torque.
@@ -55,7 +65,7 @@ pub spec fn is_sound_row(design: Design, rpm: Int, row: [Entry]) -> Bool {
   }
 }
 
-// Some pair has to be permitted at this speed with no q current, as one is in any row of a table.
+// Some pair has to be safe at this speed with no q current, as one is in any row of a table.
 pub fn build_row(design: Design, rpm: Rpm) -> List<Entry> {
   claim is_sound_row(design, rpm, result)
 
@@ -145,7 +155,7 @@ simd fn most_efficient(estimator: Estimator, runs: [Run], demands: [Demand]) -> 
 // that's weaker is at the top of a run.
 fn fallback(design: Design, rpm: Rpm, estimator: Estimator, runs: [Run], request: Size) -> Pair {
   proved require braking_runs.is_complete(design, rpm, runs)
-  claim is_permitted(design, rpm, result)
+  claim is_permitted(design, rpm, result) or is_coolest_coasting(design, rpm, result)
   claim is_fallback(design, rpm, result, limits.spec_requested_torque(design, request))
 
   demand = limits.requested_demand(design, request)
@@ -166,8 +176,10 @@ fn fallback(design: Design, rpm: Rpm, estimator: Estimator, runs: [Run], request
     }
   }
 
-  if hardest < 0 or not braking_limits.permits(design, rpm, best) {
-    panic("no pair coasts at this speed")
+  if hardest < 0 {
+    best = coolest_coasting(design, rpm)
+  } else if not braking_limits.permits(design, rpm, best) {
+    panic("the search proposed an unsound fallback")
   }
 
   proof nothing_is_between(
@@ -179,6 +191,17 @@ fn fallback(design: Design, rpm: Rpm, estimator: Estimator, runs: [Run], request
     limits.spec_requested_torque(design, request),
   )
   best
+}
+
+fn coolest_coasting(design: Design, rpm: Rpm) -> Pair {
+  claim is_coolest_coasting(design, rpm, result)
+
+  for depth in 0..=max_current_steps {
+    pair = Pair { d: -depth, q: 0 }
+    if braking_limits.permits_without_cap(design, rpm, pair) { return pair }
+  }
+
+  panic("no pair coasts at this speed")
 }
 
 // Its pairs are all as weak as `hardest`, or all a whole step beyond the demand.

@@ -1,7 +1,7 @@
 import random
 import sim
 import tasks
-import ./design { Braking, Motor }
+import ./design { Axes, Braking, Motor }
 import ./every_line
 import ./grid { Grid }
 import ./plain
@@ -49,12 +49,55 @@ test "where no braking is permitted, a request coasts with the field as weak as 
   expect build_row(design, 1_500) == [marked(-14, 0)]
 }
 
+test "a request beyond the cap on heat is marked, and gets the hardest braking within it" {
+  // 3 Nm takes 10 A, which burns 15 W.
+  expect build_row(samples.capped(round_braking, 15), 100)
+    == [met(0, 10), marked(0, 10), marked(0, 10)]
+  expect build_row(samples.capped(round_braking, 14.999), 100)
+    == [marked(0, 9), marked(0, 9), marked(0, 9)]
+}
+
+// Its iron loss is so large that d current pays for itself.
+const lossy = Design {
+  ..round_braking,
+  motor: Motor { ..round_motor, hysteresis_watts: 200, eddy_watts: 200 },
+}
+
+test "a request is met within the cap, even if a hotter pair would lose less" {
+  expect build_row(lossy, 500)[0] == met(-15, 10)
+  expect build_row(samples.capped(lossy, 18.75), 500)[0] == met(-5, 10)
+}
+
+test "so does coasting keep to the cap, where it can" {
+  expect build_row(samples.capped(lossy, 0), 500) == [marked(0, 0), marked(0, 0), marked(0, 0)]
+}
+
+test "where the voltage limit needs more heat than the cap, a request coasts with the least" {
+  // At 1,500 rpm, the voltage limit takes 14 A of d current, which burns 29.4 W.
+  design = samples.capped(each(round_braking, lossy), each(0, 29.399))
+  expect build_row(design, 1_500) == [marked(-14, 0), marked(-14, 0), marked(-14, 0)]
+}
+
+test "braking may be within the cap where coasting isn't" {
+  // Braking lowers the voltage. At 1,000 rpm, 2 A of q does enough, and this motor's d hardly
+  // helps.
+  design = Design {
+    motor: Motor { ..round_motor, d_inductance_microhenries: 50 },
+    battery: round_braking.battery,
+    axes: Axes { ..round_braking.axes, step_newton_meters: 0.3 },
+    braking: Braking { max_charge_amps: 50, max_newton_meters: 0.9, max_winding_watts: 0.6 },
+  }
+
+  expect build_row(design, 1_000) == [marked(-4, 0), met(0, 2), marked(0, 2)]
+}
+
 test "the check refuses each kind of unsound pair" {
   expect passes_check(round_braking, 100, Pair { d: 0, q: 10 }, 1)
   expect not passes_check(round_braking, 100, Pair { d: 0, q: 9 }, 1)     // too weak
   expect not passes_check(round_braking, 100, Pair { d: 0, q: 11 }, 1)    // a step too hard
   expect not passes_check(round_braking, 600, Pair { d: 0, q: 10 }, 1)    // overcharges
   expect not passes_check(round_braking, 100, Pair { d: -18, q: 10 }, 1)  // too much current
+  expect not passes_check(samples.capped(round_braking, 14), 100, Pair { d: 0, q: 10 }, 1)
 }
 
 test "a request that can be met is never given a fallback" {

@@ -19,17 +19,40 @@ pub spec fn keeps_four_limits(design: Design, rpm: Int, pair: Pair) -> Bool {
 }
 
 // It makes no forward torque, and keeps the limits at this speed and every slower one.
-pub spec fn is_permitted(design: Design, rpm: Int, pair: Pair) -> Bool {
+pub spec fn is_safe(design: Design, rpm: Int, pair: Pair) -> Bool {
   opaque
   pair.d <= 0
     and limits.spec_torque(design, pair) >= 0
     and every slower in 0..=rpm { keeps_four_limits(design, slower, pair) }
 }
 
-// As the speed rises, the power that's drawn only falls, and the voltage falls and then rises. So
-// the speeds in between need no test.
+// Heat is counted in halves of a picowatt, which absorbs the 3/2.
+const milliwatt = 2_000_000_000
+
+// The copper loss is 3/2 * R * (id^2 + iq^2), at any speed.
+pub spec fn is_within_cap(design: Design, pair: Pair) -> Bool {
+  opaque
+  cap = design.max_winding_watts() else return true
+  id = pair.d * design.axes.step_amps.units
+  iq = pair.q * design.axes.step_amps.units
+  3 * design.motor.resistance_milliohms.units * (id * id + iq * iq) <= cap.units * milliwatt
+}
+
+pub spec fn is_permitted(design: Design, rpm: Int, pair: Pair) -> Bool {
+  opaque
+  is_safe(design, rpm, pair) and is_within_cap(design, pair)
+}
+
 pub fn permits(design: Design, rpm: Rpm, pair: Pair) -> Bool {
   claim result == is_permitted(design, rpm, pair)
+
+  permits_without_cap(design, rpm, pair) and not overheats(design, pair)
+}
+
+// As the speed rises, the power that's drawn only falls, and the voltage falls and then rises. So
+// the speeds in between need no test.
+pub fn permits_without_cap(design: Design, rpm: Rpm, pair: Pair) -> Bool {
+  claim result == is_safe(design, rpm, pair)
 
   proof ends_decide(design, rpm, pair)
   pair.d <= 0
@@ -54,6 +77,15 @@ pub inline fn overcharges(design: Design, rpm: Rpm, pair: Pair) -> Bool {
   shaft = limits.field_speed(design, rpm) * iq * limits.torque_flux(design, pair.d)
   windings = limits.phase_resistance(design) * (id * id + iq * iq)
   3 * (shaft - windings) > 2 * limits.supply_voltage(design) * design.max_charge_amps().units
+}
+
+pub inline fn overheats(design: Design, pair: Pair) -> Bool {
+  claim result == not is_within_cap(design, pair)
+
+  cap = design.max_winding_watts() else return false
+  id = limits.milliamps(design, pair.d)
+  iq = limits.milliamps(design, pair.q)
+  i128(3 * design.motor.resistance_milliohms.units) * (id * id + iq * iq) > cap.units * milliwatt
 }
 
 pub spec fn drawn_power(design: Design, rpm: Int, pair: Pair) -> Int {

@@ -4,12 +4,13 @@
 // line, braking lowers the voltage before it raises it, so a gentle pair may be over the limit
 // where a harder one isn't. The power that's returned rises, and then falls as the windings burn
 // more. So a line has one span of q that keeps the three limits, and one that overcharges, which
-// may cut the first in two.
+// may cut the first in two. Heat only grows along a line, so a cap on it just ends the line sooner.
 part proofs/braking_runs
 
 import ./bisect
 import ./braking_limits {
-  drawn_power, is_permitted, keeps_three_limits, overcharges, squared_voltage,
+  drawn_power, is_permitted, is_within_cap, keeps_three_limits, overcharges, overheats,
+  squared_voltage,
 }
 import ./design { Design, Rpm, max_current_steps }
 import ./limits { DSteps, Pair, QSteps }
@@ -94,6 +95,7 @@ fn measure_line(design: Design, rpm: Rpm, d: DSteps, last: Line) -> Line {
         and is_within(design, rpm, pair.d, pair.q)
         and (pair.q == 0 or limits.torque_flux(design, pair.d) > 0)
         and not overcharges(design, rpm, pair)
+        and is_within_cap(design, pair)
     }
   } by {
     braking_limits.ends_decide(design, rpm, pair)
@@ -113,12 +115,14 @@ spec fn is_within(design: Design, rpm: Int, d: DSteps, q: Int) -> Bool {
   limits.are_within_limits(design, rpm, d, -q)
 }
 
-// The most q that's of use and within the limits at rest, or none if even the d current is too
-// much.
+// The most q that's of use, within the cap and within the limits at rest, or none if even the d
+// current is too much.
 fn top_at_rest(design: Design, d: DSteps, guess: Int) -> QSteps? {
   claim if result is some(top) { is_within(design, 0, d, top) }
   claim every q: QSteps {
-    if is_within(design, 0, d, q) and (q == 0 or limits.torque_flux(design, d) > 0) {
+    if is_within(design, 0, d, q)
+        and is_within_cap(design, Pair { d, q })
+        and (q == 0 or limits.torque_flux(design, d) > 0) {
       result is some(top) and q <= top
     }
   }
@@ -126,10 +130,12 @@ fn top_at_rest(design: Design, d: DSteps, guess: Int) -> QSteps? {
   claim if result is some(top) { top == 0 or limits.torque_flux(design, d) > 0 }
 
   most = if limits.torque_flux(design, d) > 0 { max_current_steps } else { 0 }
-  found =
-    bisect.highest_passing_near(guess, most, q => keeps_three_limits(design, 0, Pair { d, q }))
+  found = bisect.highest_passing_near(guess, most, q => {
+    not overheats(design, Pair { d, q }) and keeps_three_limits(design, 0, Pair { d, q })
+  })
+
   prove every q in 0..=most {
-    if is_within(design, 0, d, q) { q <= (found else -1) }
+    if is_within(design, 0, d, q) and is_within_cap(design, Pair { d, q }) { q <= (found else -1) }
   } by {
     if q > (found else -1) { less_is_easier_at_rest(design, d, (found else -1) + 1, q) }
   }

@@ -25,6 +25,18 @@ test "gentle braking may need too much voltage where harder braking doesn't" {
   expect on_line(design, 1_000, 0) == [(2, 12)]
 }
 
+test "a cap on heat ends a line sooner, or leaves nothing of it" {
+  // 16 A burns 38.4 W. Without the cap, this line's second run goes on to 20 A.
+  design = Design {
+    ..round_braking,
+    braking: Braking { max_charge_amps: 0.4, max_newton_meters: 3, max_winding_watts: 38.4 },
+  }
+
+  expect on_line(design, 100, 0) == [(0, 6), (15, 16)]
+  expect on_line(design, 100, -16) == [(0, 0)]
+  expect on_line(design, 100, -17).is_empty()
+}
+
 // Tries every pair on a line.
 fn expect_line(design: Design, rpm: Rpm, runs: [Run], d: DSteps) {
   reach = design.motor.max_amps.units / design.axes.step_amps.units

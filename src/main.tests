@@ -166,6 +166,90 @@ test "brakes on a coarse grid, where the d inductance is the larger" with scenar
   )
 }
 
+fn commuter_with_cap(watts: Str) -> Text {
+  last_field = `"max_newton_meters": 15`
+  commuter_braking.replace(last_field, last_field + `, "max_winding_watts": ` + watts)
+}
+
+test "counts the requests that a cap on heat marks, and changes nothing of the drive"
+    with scenarios {
+  with_tool(() => {
+    write_file("free.json", commuter_braking)
+    write_file("capped.json", commuter_with_cap("275"))
+    expect run_command("free.json free").exit_code == 0
+    expect run_command("capped.json out") == CommandResult {
+      stdout: """
+        61 speeds by 45 torques, with 1199 marked unreachable
+        Braking: 61 speeds by 30 torques, with 682 marked unreachable
+
+        """,
+    }
+
+    braking_start = 16 + 4 * 61 * 45 + 4
+    expect read_file_bytes("out/table.bin")?.first_items(braking_start)
+      == read_file_bytes("free/table.bin")?.first_items(braking_start)
+    expect read_file("out/top_speed.csv") == read_file("free/top_speed.csv")
+  })
+}
+
+test "a cap on heat limits what the windings burn for a full battery" with scenarios {
+  expect_summary(
+    Design {
+      ..commuter_design,
+      axes: Axes { ..commuter_design.axes, step_rpm: 100, max_rpm: 800, step_amps: 0.1 },
+      braking: Braking { max_charge_amps: 0, max_newton_meters: 10, max_winding_watts: 100 },
+    },
+    """
+      9 speeds by 45 torques, with 96 marked unreachable
+      Braking: 9 speeds by 20 torques, with 133 marked unreachable
+      """,
+  )
+}
+
+test "heat may equal the cap, and a cap of 0 marks every request" with scenarios {
+  (max_winding_watts, marked): (design.Watts, Int) = each((15, 5), (14.999, 7), (0, 9))
+  expect_summary(
+    Design {
+      motor: Motor {
+        ..samples.round_motor,
+        d_inductance_microhenries: 300,
+        q_inductance_microhenries: 300,
+        hysteresis_watts: 22,
+        eddy_watts: 14,
+        max_amps: 40,
+      },
+      battery: commuter_design.battery,
+      axes: Axes {
+        step_rpm: 200,
+        max_rpm: 400,
+        step_newton_meters: 1.5,
+        max_newton_meters: 6,
+        step_amps: 1,
+      },
+      braking: Braking { max_charge_amps: 10, max_newton_meters: 4.5, max_winding_watts },
+    },
+    """
+      3 speeds by 5 torques, with 0 marked unreachable
+      Braking: 3 speeds by 3 torques, with {marked} marked unreachable
+      """,
+  )
+}
+
+test "a cap that's out of reach marks nothing more, and one of 0 keeps every row" with scenarios {
+  (max_winding_watts, marked): (design.Watts, Int) = each((10_000, 190), (0, 480))
+  expect_summary(
+    Design {
+      ..commuter_design,
+      axes: Axes { ..commuter_design.axes, step_rpm: 100, step_amps: 0.1 },
+      braking: Braking { max_charge_amps: 10, max_newton_meters: 15, max_winding_watts },
+    },
+    """
+      16 speeds by 45 torques, with 317 marked unreachable
+      Braking: 16 speeds by 30 torques, with {marked} marked unreachable
+      """,
+  )
+}
+
 test "says what's wrong with its files" with scenarios {
   with_tool(() => {
     expect run_command("x.json out") == refusal(`"x.json": no such file or folder`)
@@ -391,11 +475,6 @@ table CapMistake | watts: Str  | message: Str {
   quoted         | `"275"`     | "must be a number"
   flag           | "true"      | "must be a number"
   list           | "[275]"     | "must be a number"
-}
-
-fn commuter_with_cap(watts: Str) -> Text {
-  last_field = `"max_newton_meters": 15`
-  commuter_braking.replace(last_field, last_field + `, "max_winding_watts": ` + watts)
 }
 
 test "says what's wrong with a cap on heat" with scenarios {

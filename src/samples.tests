@@ -1,6 +1,6 @@
 // Designs for the tests.
 import random
-import ./design { Axes, Battery, Braking, Design, Motor, Quantity }
+import ./design { Axes, Battery, Braking, Design, Motor, Quantity, Watts }
 
 // Round numbers, for answers that can be worked out by hand. It makes 0.3 Nm for each amp, and its
 // magnets make 2 pi / 300 volts for each rpm.
@@ -187,4 +187,9 @@ pub fn with_braking(design: Design, seed: u64) -> Design {
       max_newton_meters: step * (1 + rng.below(most_steps)),
     },
   }
+}
+
+pub fn capped(design: Design, max_winding_watts: Watts) -> Design {
+  braking = design.braking else panic("the design has braking")
+  Design { ..design, braking: Braking { ..braking, max_winding_watts } }
 }
