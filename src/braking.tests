@@ -113,12 +113,17 @@ test "a request that can be met is never given a fallback" {
 
 test "braking changes no drive entry" (seed: u64, is_extreme: Bool) {
   design = samples.small(seed, is_extreme)
-  with_braking = samples.with_braking(design, seed)
+  with_braking = each(samples.braking_designs(design, seed))
   expect current_table.build(Grid(with_braking)).rows == current_table.build(Grid(design)).rows
 }
 
+test "the highest cap changes nothing for a scooter's motor" (seed: u64) {
+  design = samples.with_braking(samples.plausible(seed), seed)
+  expect rows_of(samples.capped(design, 10_000)) == rows_of(design)
+}
+
 test "every row agrees with the plain version" (seed: u64, is_extreme: Bool) {
-  design = samples.with_braking(samples.small(seed, is_extreme), seed)
+  design = each(samples.braking_designs(samples.small(seed, is_extreme), seed))
   rows = rows_of(design)
   for index in 1..rows.size {
     rpm = index * design.axes.step_rpm
@@ -127,7 +132,11 @@ test "every row agrees with the plain version" (seed: u64, is_extreme: Bool) {
     for column, entry in rows[index] {
       wanted = F64(design.axes.step_newton_meters) * F64(column + 1)
       found = plain.braking_point(design, rpm, entry.pair.d, -entry.pair.q)
-      expect found.d <= 0 and found.may_brake()
+      expect found.d <= 0
+      if not found.may_brake() {
+        expect design.braking?.max_winding_watts is not none
+        expect entry.is_unreachable and plain.is_coolest_coasting(design, rpm, found)
+      }
 
       var rivals = points.filter(point => point.meets_braking(wanted, 1e-9))
       if entry.is_unreachable {
@@ -145,7 +154,7 @@ test "every row agrees with the plain version" (seed: u64, is_extreme: Bool) {
 }
 
 test "a search of every pair chooses the same on a coarse grid" (seed: u64, is_extreme: Bool) {
-  design = samples.with_braking(samples.small(seed, is_extreme), seed)
+  design = each(samples.braking_designs(samples.small(seed, is_extreme), seed))
   rows = rows_of(design)
   for index in 1..rows.size {
     rpm = index * design.axes.step_rpm
@@ -153,7 +162,8 @@ test "a search of every pair chooses the same on a coarse grid" (seed: u64, is_e
       wanted = limits.requested_torque(design, column + 1)
       best = every_line.most_efficient_braking(design, rpm, wanted)
       expect entry.is_unreachable == (best is none)
-      expect entry.pair == (best else every_line.hardest_braking_below(design, rpm, wanted))
+      within_cap = best else every_line.hardest_braking_below(design, rpm, wanted)
+      expect entry.pair == (within_cap else every_line.coolest_coasting(design, rpm))
     }
   }
 }
@@ -163,8 +173,9 @@ fn expect_same_as_every_line(design: Design, rpm: Rpm, column: Size, entry: Entr
   wanted = limits.requested_torque(design, column + 1)
   best = every_line.most_efficient_braking(design, rpm, wanted)
   expect entry.is_unreachable == (best is none)
-  expect entry.pair
-    == (best else every_line.most_efficient_braking(design, rpm, limits.torque(design, entry.pair)))
+  given = limits.torque(design, entry.pair)
+  within_cap = best else every_line.most_efficient_braking(design, rpm, given)
+  expect entry.pair == (within_cap else every_line.coolest_coasting(design, rpm))
 }
 
 test "a search of every line chooses the same in a row of a fine grid" (
@@ -173,7 +184,7 @@ test "a search of every line chooses the same in a row of a fine grid" (
   is_full_size: Bool,
 ) {
   base = if is_full_size { samples.hub(seed) } else { samples.large(seed, is_extreme) }
-  design = samples.with_braking(base, seed)
+  design = each(samples.braking_designs(base, seed))
   var rng = random.new(~seed)
   rpm = (1 + rng.below(design.axes.speed_count() - 1)) * design.axes.step_rpm
   if Grid(design).idle_line(rpm) is none { return }

@@ -45,7 +45,7 @@ test "a braking pair never drives, and its d current is never positive" {
 }
 
 test "the exact limits agree with the plain ones" (seed: u64, is_extreme: Bool) {
-  design = samples.with_braking(samples.small(seed, is_extreme), seed)
+  design = each(samples.braking_designs(samples.small(seed, is_extreme), seed))
   for rpm in 0..=design.axes.max_rpm by design.axes.step_rpm {
     for d in -42..=0 by 3 {
       for q in 0..=42 by 2 {

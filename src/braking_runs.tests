@@ -49,7 +49,7 @@ fn expect_line(design: Design, rpm: Rpm, runs: [Run], d: DSteps) {
 }
 
 test "the runs hold just the permitted pairs of a coarse grid" (seed: u64, is_extreme: Bool) {
-  design = samples.with_braking(samples.small(seed, is_extreme), seed)
+  design = each(samples.braking_designs(samples.small(seed, is_extreme), seed))
   for rpm in 0..=design.axes.max_rpm by design.axes.step_rpm {
     runs = find(design, rpm)
     for d in -42..=1 { expect_line(design, rpm, runs, d) }
@@ -57,7 +57,7 @@ test "the runs hold just the permitted pairs of a coarse grid" (seed: u64, is_ex
 }
 
 test "they do on a line of a fine grid too" (seed: u64, is_extreme: Bool, row: u8, line: u16) {
-  design = samples.with_braking(samples.large(seed, is_extreme), seed)
+  design = each(samples.braking_designs(samples.large(seed, is_extreme), seed))
   rpm = row % design.axes.speed_count() * design.axes.step_rpm
   reach = design.motor.max_amps.units / design.axes.step_amps.units
   expect_line(design, rpm, find(design, rpm), -(Int(line) % (reach + 1)))

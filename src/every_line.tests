@@ -81,3 +81,13 @@ pub fn hardest_braking_below(design: Design, rpm: Rpm, torque: i128) -> Pair? {
 
   copy weaker.min_by(pair => (-limits.torque(design, pair), loss(design, rpm, pair), -pair.d))
 }
+
+// The pair that coasts with the least heat, whatever the cap.
+pub fn coolest_coasting(design: Design, rpm: Rpm) -> Pair? {
+  var coasting = List<Pair>()
+  for d in -reach(design)..=0 {
+    if limits.permits(design, rpm, Pair { d, q: 0 }) { coasting.push(Pair { d, q: 0 }) }
+  }
+
+  copy coasting.min_by(pair => pair.d * pair.d)
+}

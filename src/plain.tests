@@ -97,7 +97,7 @@ pub fn lowest_points(design: Design, rpm: Int, newton_meters: F64) -> List<Point
 // A braking pair, whose q is negative, at a row's speed. Its load is the largest at several speeds
 // from there down to rest, and includes the charging limit. That may be 0, so its share is the
 // shaft's power over all that the windings and the battery can take.
-pub fn braking_point(design: Design, rpm: Int, d: Int, q: Int) -> Point {
+pub fn uncapped_braking_point(design: Design, rpm: Int, d: Int, q: Int) -> Point {
   braking = design.braking else panic("the design has braking")
   max_charge_watts = F64(design.battery.min_volts) * F64(braking.max_charge_amps)
   copper_watts = point(design, 0, d, q).battery_watts
@@ -112,6 +112,24 @@ pub fn braking_point(design: Design, rpm: Int, d: Int, q: Int) -> Point {
   }
 
   Point { ..point(design, rpm, d, q), load }
+}
+
+// The same, with any cap on heat as one more limit. At rest, all the power goes into the windings.
+pub fn braking_point(design: Design, rpm: Int, d: Int, q: Int) -> Point {
+  free = uncapped_braking_point(design, rpm, d, q)
+  cap = design.braking?.max_winding_watts else return free
+  copper_watts = point(design, 0, d, q).battery_watts
+  if copper_watts == 0.0 { return free }
+  Point { ..free, load: max(free.load, copper_watts / F64(cap)) }
+}
+
+// It coasts within the other limits, and no less d current clearly does.
+pub fn is_coolest_coasting(design: Design, rpm: Int, found: Point) -> Bool {
+  for d in found.d + 1..=0 {
+    if uncapped_braking_point(design, rpm, d, 0).can_clearly_brake() { return false }
+  }
+
+  found.q == 0 and uncapped_braking_point(design, rpm, found.d, 0).may_brake()
 }
 
 // Nor can they tell the sign of a torque that's this near to zero.

@@ -29,7 +29,7 @@ test "the reports are the plain ones, byte for byte" (seed: u64, is_extreme: Boo
 }
 
 test "so are reports with braking" (seed: u64, is_extreme: Bool) {
-  expect_plain_reports(samples.with_braking(samples.small(seed, is_extreme), seed))
+  expect_plain_reports(each(samples.braking_designs(samples.small(seed, is_extreme), seed)))
 }
 
 test "so are reports that take several pieces" {
@@ -150,7 +150,7 @@ test "the reported losses and efficiency are the plain version's" (seed: u64, is
 }
 
 test "so are a braking entry's" (seed: u64, is_extreme: Bool) {
-  design = samples.with_braking(samples.small(seed, is_extreme), seed)
+  design = each(samples.braking_designs(samples.small(seed, is_extreme), seed))
   for index, row in current_table.build(Grid(design)).braking_rows {
     rpm = index * design.axes.step_rpm
     for entry in row {

@@ -193,3 +193,20 @@ pub fn capped(design: Design, max_winding_watts: Watts) -> Design {
   braking = design.braking else panic("the design has braking")
   Design { ..design, braking: Braking { ..braking, max_winding_watts } }
 }
+
+// A cap that's sometimes 0, and otherwise from a small share of the heat at full current to all of
+// it.
+fn with_cap(design: Design, seed: u64) -> Design {
+  var rng = random.new(seed ^ 0xca9)
+  motor = design.motor
+  milliwatts = 1.5 * F64(motor.resistance_milliohms) * F64(motor.max_amps).powi(2)
+  most = milliwatts.ceil().to_int_clamped(1, 10_000_000)
+  watts = draw_quantity(edit rng, most.ceil_div(100), most)
+  capped(design, if rng.below(8) == 0 { 0 } else { watts })
+}
+
+// The same design with braking, first without a cap and then with one.
+pub fn braking_designs(design: Design, seed: u64) -> List<Design> {
+  free = with_braking(design, seed)
+  [free, with_cap(free, seed)]
+}
