@@ -30,6 +30,8 @@ class Motor:
         self.max_watts = self.volts * number(battery["max_amps"])
         if "braking" in design:
             self.max_charge_watts = self.volts * number(design["braking"]["max_charge_amps"])
+            cap = design["braking"].get("max_winding_watts")
+            self.max_heat = math.inf if cap is None else number(cap)
 
     def torque(self, d, q):
         return 3 * self.poles * (self.magnet + (self.ld - self.lq) * d) * q / 2
@@ -44,10 +46,13 @@ class Motor:
             3 * (vd * d + vq * q) / 2 / self.max_watts,
         )
 
-    # The most that a braking pair uses of any limit, at this speed and at rest.
+    def heat(self, d, q):
+        return 3 * self.ohms * (d * d + q * q) / 2
+
+    # The most that a braking pair uses of any limit but the cap, at this speed and at rest.
     def braking_load(self, rpm, d, q):
         shaft_watts = -self.torque(d, q) * self.number(PI) * rpm / 30
-        room_watts = self.max_charge_watts + 3 * self.ohms * (d * d + q * q) / 2
+        room_watts = self.max_charge_watts + self.heat(d, q)
         charge = shaft_watts / room_watts if q else 0
         return max(self.load(rpm, d, q), self.load(0, d, q), charge)
 
@@ -134,11 +139,11 @@ def check(path, shape, checks_every_loss):
         check_every_loss(rough, float(step), reached)
 
 
-# Each d current's first pair that clearly brakes this hard, if it's clearly permitted.
+# Each d current's first pair that clearly brakes harder than this, if it's clearly permitted.
 def first_braking_pairs(motor, step, rpm, wanted):
     for d in (-n * step for n in range(int(motor.max_amps / step) + 1)):
-        q = -math.ceil(wanted * (1 + 1e-9) / motor.torque(d, step)) * step
-        if motor.braking_load(rpm, d, q) <= 1 - 4e-7:
+        q = -(math.floor(wanted * (1 + 1e-9) / motor.torque(d, step)) + 1) * step
+        if motor.heat(d, q) <= motor.max_heat * (1 - 1e-9) and motor.braking_load(rpm, d, q) <= 1 - 4e-7:
             yield d, q
 
 
@@ -176,6 +181,9 @@ def check_braking(path, requests):
         assert d <= 0 and exact.braking_load(rpm, d, q) <= 1, (rpm, wanted)
         assert exact.torque(d, q) <= 0 and -exact.torque(d, q + step) < wanted, (rpm, wanted)
         assert is_marked == (-exact.torque(d, q) < wanted), (rpm, wanted)
+        if exact.heat(d, q) > exact.max_heat:
+            # It only coasts, and needs every step of its d current.
+            assert q == 0 and exact.load(rpm, d + step, 0) > 1 - 4e-7, (rpm, wanted)
         if n % (len(entries) // 41) == 0:
             check_braking_rivals(rough, float(step), rpm, *map(float, (wanted, d, q)), is_marked)
 
@@ -187,12 +195,13 @@ def check_unchanged(folder, digest):
     assert hashlib.sha256(contents).hexdigest() == digest
 
 
-check(HERE.parent / "examples/commuter.json", (61, 45), checks_every_loss=True)
-check_unchanged("results", "348047082376270b1fc8a1578d60f1f8af814e7a9034d8717ec045dd416029e3")
-check_braking(HERE.parent / "examples/commuter_braking.json", 30)
-check_unchanged("braking", "86a5b1767b8a5c1e3c1feed7a21c87b43eb2e896e91fbcb6480eb56add99fc85")
+if __name__ == "__main__":
+    check(HERE.parent / "examples/commuter.json", (61, 45), checks_every_loss=True)
+    check_unchanged("results", "348047082376270b1fc8a1578d60f1f8af814e7a9034d8717ec045dd416029e3")
+    check_braking(HERE.parent / "examples/commuter_braking.json", 30)
+    check_unchanged("braking", "86a5b1767b8a5c1e3c1feed7a21c87b43eb2e896e91fbcb6480eb56add99fc85")
 
-check(HERE / "largest.json", (256, 256), checks_every_loss=False)
-check_unchanged("results", "5b30715fa4300c5533502f5ac42d74ce26c0bffe4218e701bfbb502bab42c3ee")
-check_braking(HERE / "largest_braking.json", 255)
-check_unchanged("braking", "f92bffbfe658f746082d86e689fbdc58b50eda5abbe56c7f847f6713f6eeef87")
+    check(HERE / "largest.json", (256, 256), checks_every_loss=False)
+    check_unchanged("results", "5b30715fa4300c5533502f5ac42d74ce26c0bffe4218e701bfbb502bab42c3ee")
+    check_braking(HERE / "largest_braking.json", 255)
+    check_unchanged("braking", "f92bffbfe658f746082d86e689fbdc58b50eda5abbe56c7f847f6713f6eeef87")

@@ -29,6 +29,11 @@ expect_text results/table.csv '600,-5,-185,-1130,0,-5.000,-6.965,'
 expect_text results/table.csv '600,-10,-2934,-2008,0,-10.003,-9.999,'
 expect_text results/table.csv '600,-15,-3854,-2322,1,-12.000,-9.998,'
 
+# With a cap of 275 W, 11 Nm is still met, with 271.3 W, and 15 Nm gets 11.06 Nm, with 274.9 W.
+expect_exit 0 "$PROGRAM" "$(dirname "$0")/../examples/commuter_capped.json" results
+expect_text results/table.csv '600,-11,-3429,-2165,0,-11.002,-9.999,271.347,'
+expect_text results/table.csv '600,-15,-3455,-2174,1,-11.059,-9.999,274.944,'
+
 expect_exit 2 "$PROGRAM" missing results
 expect_text err 'no such file or folder'
 
