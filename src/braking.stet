@@ -154,7 +154,7 @@ simd fn most_efficient(estimator: Estimator, runs: [Run], demands: [Demand]) -> 
 // If no pair meets a demand, each run is wholly below it or wholly above. So the hardest braking
 // that's weaker is at the top of a run.
 fn fallback(design: Design, rpm: Rpm, estimator: Estimator, runs: [Run], request: Size) -> Pair {
-  proved require braking_runs.is_complete(design, rpm, runs)
+  proved require braking_runs.is_complete(design, rpm, runs), request >= 1
   claim is_permitted(design, rpm, result) or is_coolest_coasting(design, rpm, result)
   claim is_fallback(design, rpm, result, limits.spec_requested_torque(design, request))
 

@@ -137,7 +137,10 @@ fn top_at_rest(design: Design, d: DSteps, guess: Int) -> QSteps? {
   prove every q in 0..=most {
     if is_within(design, 0, d, q) and is_within_cap(design, Pair { d, q }) { q <= (found else -1) }
   } by {
-    if q > (found else -1) { less_is_easier_at_rest(design, d, (found else -1) + 1, q) }
+    if q > (found else -1) {
+      less_is_easier_at_rest(design, d, (found else -1) + 1, q)
+      less_is_cooler(design, d, (found else -1) + 1, q)
+    }
   }
 
   try found

@@ -6,7 +6,7 @@
 //     torque = 3/2 * pole pairs * (flux_d * iq - flux_q * id)
 //
 // Currents are in milliamps, and flux is in picowebers.
-import ./design { Design, Rpm }
+import ./design { Design, Rpm, Watts }
 
 // An rpm is pi/30 radians a second. Taking pi as 355/113 makes that 71/678, which is less than one
 // part in ten million too fast, and so errs on the safe side. To avoid dividing, speeds are counted
@@ -66,6 +66,9 @@ pub spec fn spec_power(design: Design, rpm: Int, d: Int, q: Int) -> Int {
   iq = q * design.axes.step_amps.units
   3 * (spec_vd(design, rpm, d, q) * id + spec_vq(design, rpm, d, q) * iq)
 }
+
+// A number of watts in the same unit. A milliwatt is a volt times a milliamp.
+pub spec fn spec_watts(watts: Watts) -> Int { 2 * watts.units * 1_000 * millivolt }
 
 // The three limits, in unbounded arithmetic. An inverter can make a phase voltage of the battery's
 // over the square root of 3.
