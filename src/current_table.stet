@@ -269,7 +269,6 @@ pub proof fn braking_never_overheats(table: Table, index: Int, column: Int, cap:
 
   prove braking.is_sound_row(design, rpm, table.braking_rows[index])
   cap_forbids_only_what_is_hotter(design, entry.pair, cap)
-  if entry.pair.q != 0 { any_q_makes_heat(design, entry.pair) }
   prove every d: DSteps {
     if d <= entry.pair.d and entry.pair.q == 0 {
       heat(design, Pair { d, q: 0 }) >= heat(design, entry.pair)
@@ -285,20 +284,10 @@ pub proof fn cap_forbids_only_what_is_hotter(design: Design, pair: Pair, cap: Wa
   claim braking_limits.is_within_cap(design, pair) == (heat(design, pair) <= limits.spec_watts(cap))
 }
 
-proof fn any_q_makes_heat(design: Design, pair: Pair) {
-  require pair.q != 0
-  claim heat(design, pair) > 0
-}
-
 proof fn more_d_is_hotter(design: Design, d: DSteps, more: DSteps) {
   require more <= d <= 0
   claim heat(design, Pair { d: more, q: 0 }) >= heat(design, Pair { d, q: 0 })
 
   step = design.axes.step_amps.units
   prove (d * step) * (d * step) <= (more * step) * (more * step)
-  mul_monotonic(
-    (d * step) * (d * step),
-    (more * step) * (more * step),
-    limits.spec_resistance(design),
-  )
 }

@@ -32,9 +32,7 @@ proof fn less_is_cooler(design: Design, d: DSteps, q: QSteps, more: QSteps) {
   claim is_within_cap(design, Pair { d, q })
 
   step = design.axes.step_amps.units
-  resistance = design.motor.resistance_milliohms.units
   prove (q * step) * (q * step) <= (more * step) * (more * step)
-  mul_monotonic((q * step) * (q * step), (more * step) * (more * step), resistance)
 }
 
 // A pair that's within the limits at rest can only break the voltage's at speed.
