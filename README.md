@@ -20,8 +20,9 @@ It exits with 2 for a bad command line or design, and with 3 if it can't write i
 
 ## The design
 Start from [examples/commuter.json](examples/commuter.json). Every field is required, though the
-`braking` section may be left out. Pole pairs and rpm are whole numbers, and the rest have up to
-three decimal places. Currents and flux are peak values for one phase.
+`braking` section may be left out, and so may its `max_winding_watts`. Pole pairs and rpm are whole
+numbers, and the rest have up to three decimal places. Currents and flux are peak values for one
+phase.
 
 | Field | Range | Meaning |
 |-|-|-|
@@ -38,6 +39,7 @@ three decimal places. Currents and flux are peak values for one phase.
 | axes.step_amps | up to 50 | What 1 means in the table. motor.max_amps is 1 to 32,767 times this |
 | braking.max_charge_amps | 0 to 1,000 | The most that may be returned to the battery at `min_volts` |
 | braking.max_newton_meters | up to 1,000 | The hardest braking request. It's 1 to 255 whole times axes.step_newton_meters |
+| braking.max_winding_watts | 0 to 10,000 | Optional. The most heat that braking may put into the windings |
 
 The motor is the usual steady-state model, whose equations are in [src/limits.stet](src/limits.stet).
 It has no saturation, heating or inverter loss.
@@ -54,7 +56,7 @@ drive entries and top_speed.csv stay as they are.
 - A braking pair has d and q both zero or negative, and makes no forward torque. It's *permitted* in
   a row if, at that speed and every slower one, it keeps the three limits and returns at most
   `min_volts` times `max_charge_amps`. Slow braking draws from the battery, so `battery.max_amps`
-  limits it too.
+  limits it too. It also has to be within any `max_winding_watts`.
 - A pair *meets* a request if it brakes at least that hard, and wouldn't with one step less of q. The
   entry is the permitted pair that meets it with the least loss.
 - If none does, the request is marked, and gets the hardest permitted braking that's weaker, which
@@ -70,9 +72,25 @@ burn the surplus in them, and with a limit of 0 they burn all of it. For the exa
 | 10 Nm | 10.0 Nm | -29.3 A | 10.0 A | 209 W |
 | 15 Nm, marked | 12.0 Nm | -38.5 A | 10.0 A | 334 W |
 
-Only the limits on current and voltage bound that heat, since the model has no temperature. On a long
-descent it lasts as long as the braking, so compare table.csv's `copper_w` with what the motor can
-shed.
+The model has no temperature, and on a long descent that heat lasts as long as the braking. To cap
+it, set `max_winding_watts` to what the motor can shed. Without that, only the limits on current and
+voltage bound it.
+
+    $ tmp/main examples/commuter_capped.json tmp/commuter
+    61 speeds by 45 torques, with 1199 marked unreachable
+    Braking: 61 speeds by 30 torques, with 682 marked unreachable
+
+That design's cap is 275 W. At 600 rpm, 11 Nm is still met, with 271.3 W. A request for 15 Nm is
+marked and gets 11.06 Nm, with 274.9 W.
+
+- A pair's heat is its copper loss, taken exactly, and not as table.csv rounds it for `copper_w`. It
+  may equal the cap. Iron loss doesn't count.
+- With a cap of 0, every braking request is marked.
+- The cap doesn't apply to driving, and changes neither the rows nor the files' layout.
+- **At high speed, an entry that doesn't brake can be over the cap.** Even coasting takes d current
+  there, to keep the voltage limit, and that limit comes first. If a marked request has no weaker
+  pair within the cap, it coasts with the least d current that's safe. For the example, that burns
+  48 W at 1,000 rpm and 252 W at 1,500 rpm, so a cap of 275 W holds for every braking entry.
 
 In table.csv, each speed's braking lines come before its drive lines, hardest first. The request, q
 and torque carry their signs, and the battery's current is negative when it's charging.
@@ -122,6 +140,7 @@ compares their losses for 16 requests at a time.
 | test/largest.json, with 256 speeds, 256 torques and 1.7 billion pairs at each speed | 12 ms | 3.4 MB |
 | examples/commuter_braking.json | 12 ms | 3.7 MB |
 | test/largest_braking.json, which adds 255 braking requests to the largest | 0.5 s | 11 MB |
+| The same with a cap of 300 W | 0.3 s | 7 MB |
 
 Over half of the sweep's time goes to writing and syncing the files, and it takes about 4% longer
 without AVX-512. A motor whose loss hardly changes with its d current has many more pairs to compare.
@@ -140,7 +159,8 @@ means by the motor's equations with pi rounded up to 355/113, for the pairs that
 - No drive entry brakes, or has a step of q current that its request doesn't need.
 - The table ends before `max_rpm` only where every pair brakes or breaks a limit.
 - A permitted pair makes each torque at its top speed, and none does 1 rpm faster, up to `max_rpm`.
-- Above 0 rpm, every braking entry is permitted, and an unmarked one meets its request.
+- Above 0 rpm, every braking entry is permitted, or is marked and coasts with the least d current
+  that keeps the limits other than the cap. An unmarked one meets its request.
 - Above 0 rpm, a braking request is marked only if no permitted pair meets it.
 
 **Proved:**
@@ -149,10 +169,14 @@ means by the motor's equations with pi rounded up to 355/113, for the pairs that
   overflow would stop the program.
 - Each drive entry is also within the limits at every lower rpm, and a request for no torque makes
   none.
-- Each braking entry keeps all four limits at every whole rpm from its row's down to rest. It never
-  drives, and never brakes a whole step of q harder than its request.
-- A marked braking entry has the hardest permitted braking that's weaker than its request. At 0 rpm
-  they're all marked, with no current.
+- Each braking entry keeps the three limits and the charging limit at every whole rpm from its row's
+  down to rest. It never drives, and never brakes a whole step of q harder than its request.
+- No entry brakes with more heat than the cap, and a cap of 0 marks every braking request. A braking
+  entry is only over the cap if it's marked and has no q current, and no braking pair without q
+  current keeps those four limits with less heat. The cap forbids no pair that's within it. Reading
+  the cap from the design is only tested.
+- A marked braking entry has the hardest permitted braking that's weaker than its request, or coasts
+  if there's none. At 0 rpm they're all marked, with no current.
 - The motor can make each torque at every whole rpm up to its top speed, and at no faster one up to
   `max_rpm`. Writing those speeds as CSV is only tested.
 - The encoded table has the header's numbers and just those entries, laid out as above. Saving those
@@ -177,7 +201,8 @@ generated motors from across the ranges:
 The rest is only tested too:
 - The search ends, and picks the very pairs that a search of every d current does, ties included.
 - The CSV files are byte for byte what plain formatting writes.
-- The two designs without braking that are named above give the same bytes as before it was added.
+- The two designs without braking that are named above give the same bytes as before it was added,
+  and the two with braking and no cap give the same as before there was one.
 - The design is read or refused as above.
 - A run that can't write one of the four files replaces none. They stay together if the folder is
   moved, or if two runs share it.
@@ -188,3 +213,4 @@ A script reads the built program's table.bin, for the example and at the largest
 every entry's limits and mark in exact fractions. It also tries every d current for a lower loss, for
 each entry that the example reaches and for a spread of the largest table's. With braking, it checks
 every entry's four limits and mark in the same way, and tries every d current for a spread of them.
+Another does so with caps on heat, and checks every braking entry's heat too.
