@@ -148,47 +148,52 @@ The slowest one found takes 1.4 s. Braking has added at most 0.7 s.
 
 ## What's proved, checked and tested
 The vector search isn't proved. It proposes pairs, and checks in exact integers accept them or stop
-the program. The checks are proved, and that the search always passes them is only tested. "Exact"
-means by the motor's equations with pi rounded up to 355/113, for the pairs that a table could hold.
-"Torque" is what the currents make, before iron loss takes its share from the shaft.
+the program before any file is replaced. It's proved that the results of a run that finishes keep the
+rules below. Every rule also relies on these things, which are only tested:
+- That a run finishes. A failed check would stop it, and so would an overflow.
+- That the design, with its limits and its cap, is read or refused as above.
+- That the motor's equations are the textbook's.
+- That table.bin's bytes are saved, and that the CSV files and the printed counts match the results.
 
-**Checked on every run,** before any file is replaced:
-- Every drive entry is within the motor's current limit and the battery's current and voltage limits.
-- A drive entry is marked just when no permitted pair reaches its request.
-- No permitted pair gives more torque than a marked drive entry.
-- No drive entry brakes, or has a step of q current that its request doesn't need.
+The rules are about the motor's equations at `min_volts`, with pi rounded up to 355/113, and the
+pairs that a table could hold. "Torque" is what the currents make, before iron loss takes its share
+from the shaft. The *three limits* are the motor's current, the battery's current and its voltage.
+
+**Checked on every run,** by checks that are proved to ensure these rules.
+
+For driving:
+- Every entry keeps the three limits at every whole rpm from its row's down to rest.
+- An entry is marked just when no pair within those limits reaches its request. It then has the most
+  torque that they allow.
+- No entry brakes, or has a step of q current that its request doesn't need. A request for no torque
+  makes none.
 - The table ends before `max_rpm` only where every pair brakes or breaks a limit.
-- A permitted pair makes each torque at its top speed, and none does 1 rpm faster, up to `max_rpm`.
-- Above 0 rpm, every braking entry is permitted, or is marked and coasts with the least d current
-  that keeps the limits other than the cap. An unmarked one meets its request.
-- Above 0 rpm, a braking request is marked only if no permitted pair meets it.
+- The motor can make at least each listed torque at every whole rpm up to its top speed, and at no
+  faster one up to `max_rpm`.
 
-**Proved:**
-- No table or top speed can be made without passing those checks, and they decide exactly. The test
-  of the three limits can't overflow. That braking's other arithmetic doesn't is only tested, and an
-  overflow would stop the program.
-- Each drive entry is also within the limits at every lower rpm, and a request for no torque makes
-  none.
-- Each braking entry keeps the three limits and the charging limit at every whole rpm from its row's
-  down to rest. It never drives, and never brakes a whole step of q harder than its request.
-- No entry brakes with more heat than the cap, and a cap of 0 marks every braking request. A braking
-  entry is only over the cap if it's marked and has no q current, and no braking pair without q
-  current keeps those four limits with less heat. The cap forbids no pair that's within it. Reading
-  the cap from the design is only tested.
-- A marked braking entry has the hardest permitted braking that's weaker than its request, or coasts
-  if there's none. At 0 rpm they're all marked, with no current.
-- The motor can make each torque at every whole rpm up to its top speed, and at no faster one up to
-  `max_rpm`. Writing those speeds as CSV is only tested.
-- The encoded table has the header's numbers and just those entries, laid out as above. Saving those
-  bytes is only tested.
+For braking, where [*permitted* and *meets*](#braking) are as above:
+- Every entry keeps the three limits and the charging limit at every whole rpm from its row's down to
+  rest.
+- No entry drives, or brakes a whole step of q harder than its request.
+- At 0 rpm every request is marked, with no current.
+- Above 0 rpm, a request gets a permitted pair that meets it, if there is one. Otherwise it's marked,
+  and gets the hardest permitted braking that's weaker, or coasts if there's none.
+- No entry brakes with more heat than the cap, and the cap forbids no pair that's within it. A cap of
+  0 marks every request.
+- **An entry that coasts can be over the cap.** It's then marked and has no q current, and no cooler
+  way to coast keeps the other limits. A closed throttle uses a drive entry, which has no cap.
 
-**Proved in part:** that the drive's search may stop where it does.
-- In exact arithmetic, once a d current breaks a limit or loses more than the best pair, even with a
-  fractional q, no pair beyond it can win ([src/convexity.stet](src/convexity.stet)). That the loops
-  follow this rule is only tested.
-- The 32-bit sums for the loss and the limits are well within the search's margin of the same sums in
-  64 bits ([src/rounding.stet](src/rounding.stet)). The range and the rounding of their inputs are
-  only tested, by holding whole estimates to half of the margin.
+**Proved:** the bytes that are made for table.bin hold the header's numbers and just those entries,
+laid out as above.
+
+**Proved in part:** that the drive's search skips no better pair.
+- The search goes outward from its best pair. It may stop at a d current where making just the
+  requested torque would break a limit or lose more, even with a fractional q. In exact arithmetic,
+  no pair further out can win ([src/convexity.stet](src/convexity.stet)). That the loops follow this
+  rule is only tested.
+- The search leaves a margin for rounding. Adding up the loss and the limits in 32 bits, and not 64,
+  uses less than a third of it ([src/rounding.stet](src/rounding.stet)). That the numbers going into
+  those sums are in range, and accurate enough, is only tested.
 
 **Only tested,** against a plain version in 64-bit floats that shares no code with the program, on
 generated motors from across the ranges:
@@ -196,14 +201,13 @@ generated motors from across the ranges:
   the plain version visits every pair. On fine ones, and for sampled entries of full-size tables, it
   tries every d current. For braking it covers coarse grids, and fine ones are compared with a search
   of every d current that shares the program's limits.
-- The equations are the textbook's, and the reported losses and efficiencies follow them.
+- The reported losses and efficiencies follow the textbook's equations.
 
 The rest is only tested too:
-- The search ends, and picks the very pairs that a search of every d current does, ties included.
+- The search picks the very pairs that a search of every d current does, ties included.
 - The CSV files are byte for byte what plain formatting writes.
 - The two designs without braking that are named above give the same bytes as before it was added,
   and the two with braking and no cap give the same as before there was one.
-- The design is read or refused as above.
 - A run that can't write one of the four files replaces none. They stay together if the folder is
   moved, or if two runs share it.
 - After a simulated kill, power cut or disk failure, each file is whole, and table.bin is never newer
