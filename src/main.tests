@@ -206,33 +206,33 @@ test "a cap on heat limits what the windings burn for a full battery" with scena
   )
 }
 
-test "heat may equal the cap, and a cap of 0 marks every request" with scenarios {
-  (max_winding_watts, marked): (design.Watts, Int) = each((15, 5), (14.999, 7), (0, 9))
-  expect_summary(
-    Design {
-      motor: Motor {
-        ..samples.round_motor,
-        d_inductance_microhenries: 300,
-        q_inductance_microhenries: 300,
-        hysteresis_watts: 22,
-        eddy_watts: 14,
-        max_amps: 40,
-      },
-      battery: commuter_design.battery,
-      axes: Axes {
-        step_rpm: 200,
-        max_rpm: 400,
-        step_newton_meters: 1.5,
-        max_newton_meters: 6,
-        step_amps: 1,
-      },
-      braking: Braking { max_charge_amps: 10, max_newton_meters: 4.5, max_winding_watts },
+// Each amp makes 0.3 Nm, and the windings burn 0.15 W for each squared amp.
+fn small_capped(step_rpm: Int, max_rpm: Int, max_winding_watts: design.Watts) -> Design {
+  Design {
+    motor: Motor {
+      ..samples.round_motor,
+      d_inductance_microhenries: 300,
+      q_inductance_microhenries: 300,
+      hysteresis_watts: 22,
+      eddy_watts: 14,
+      max_amps: 40,
     },
-    """
-      3 speeds by 5 torques, with 0 marked unreachable
-      Braking: 3 speeds by 3 torques, with {marked} marked unreachable
-      """,
+    battery: commuter_design.battery,
+    axes: Axes { step_rpm, max_rpm, step_newton_meters: 1.5, max_newton_meters: 6, step_amps: 1 },
+    braking: Braking { max_charge_amps: 10, max_newton_meters: 4.5, max_winding_watts },
+  }
+}
+
+test "heat may equal the cap, and a cap of 0 marks every request" with scenarios {
+  (watts, marked, warning): (design.Watts, Int, Str) = each(
+    (15, 5, ""),
+    (14.999, 7, ""),
+    (0, 9, "\nOver the cap while coasting: 1 entry from 400 rpm, with up to 1 W"),
   )
+  expect_summary(small_capped(200, 400, watts), """
+    3 speeds by 5 torques, with 0 marked unreachable
+    Braking: 3 speeds by 3 torques, with {marked} marked unreachable{warning}
+    """)
 }
 
 test "a cap that's out of reach marks nothing more, and one of 0 keeps every row" with scenarios {
@@ -248,6 +248,49 @@ test "a cap that's out of reach marks nothing more, and one of 0 keeps every row
       Braking: 16 speeds by 30 torques, with {marked} marked unreachable
       """,
   )
+}
+
+test "ends by saying how many entries coast over the cap, from what speed and how hot"
+    with scenarios {
+  (watts, marked, over) =
+    each(("100", 1_106, "439 entries from 1150 rpm"), ("250", 707, "1 entry from 1500 rpm"))
+  with_tool(() => {
+    write_file("capped.json", commuter_with_cap(watts))
+    expect run_command("capped.json out") == CommandResult {
+      stdout: """
+        61 speeds by 45 torques, with 1199 marked unreachable
+        Braking: 61 speeds by 30 torques, with {marked} marked unreachable
+        Over the cap while coasting: {over}, with up to 252 W
+
+        """,
+    }
+  })
+}
+
+const coarse_commuter = Design {
+  ..commuter_design,
+  axes: Axes { ..commuter_design.axes, step_rpm: 250, max_rpm: 3_000 },
+  braking: Braking { max_charge_amps: 10, max_newton_meters: 15, max_winding_watts: 100 },
+}
+
+test "that comes last in a table that ends early too" with scenarios {
+  expect_summary(coarse_commuter, """
+    7 speeds by 45 torques, with 139 marked unreachable
+    The table ends at 1500 rpm: at 1750 rpm no currents are within the limits.
+    Braking: 7 speeds by 30 torques, with 148 marked unreachable
+    Over the cap while coasting: 62 entries from 1250 rpm, with up to 252 W
+    """)
+}
+
+test "coasting with just the cap's heat isn't over it" with scenarios {
+  (watts, warning): (design.Watts, Str) = each(
+    (38.4, ""),
+    (38.399, "\nOver the cap while coasting: 1 entry from 1500 rpm, with up to 39 W"),
+  )
+  expect_summary(small_capped(500, 1_500, watts), """
+    4 speeds by 5 torques, with 1 marked unreachable
+    Braking: 4 speeds by 3 torques, with 6 marked unreachable{warning}
+    """)
 }
 
 test "says what's wrong with its files" with scenarios {
