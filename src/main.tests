@@ -293,6 +293,55 @@ test "coasting with just the cap's heat isn't over it" with scenarios {
     """)
 }
 
+fn word_at(bytes: [u8], at: Int) -> Int { bytes.le16(at) else panic("table.bin is cut short") }
+
+// The warning that the saved table calls for. Each heat is 3/2 * R * (id^2 + iq^2), doubled, in
+// picowatts.
+fn expected_warning(given: Design, bytes: [u8]) -> Text? {
+  cap = try given.braking?.max_winding_watts
+  (rows, columns, step_milliamps, step_rpm) =
+    (word_at(bytes, 4), word_at(bytes, 6), word_at(bytes, 8), word_at(bytes, 10))
+  drive_end = 16 + 4 * rows * columns
+  requests = word_at(bytes, drive_end)
+  var speeds = List<Int>(), heats = List<i128>()
+  for row in 0..rows {
+    var offsets = List.filled_by(requests, n => drive_end + 4 + 4 * (row * requests + n))
+    offsets.push(16 + 4 * row * columns)
+    for at in offsets {
+      (id, iq) = (
+        Int(i16.wrap(word_at(bytes, at))) * step_milliamps,
+        word_at(bytes, at + 2) % 0x8000 * step_milliamps,
+      )
+      heat = i128(3 * given.motor.resistance_milliohms.units) * (id * id + iq * iq)
+      if heat > cap.units * 2_000_000_000 {
+        speeds.push(row * step_rpm)
+        heats.push(heat)
+      }
+    }
+  }
+
+  (slowest, hottest) = (try speeds.min(), try heats.max())
+  count = if speeds.size == 1 { "1 entry" } else { "{speeds.size} entries" }
+  watts = (hottest + 1_999_999_999_999) / 2_000_000_000_000
+  "Over the cap while coasting: {count} from {slowest} rpm, with up to {watts} W"
+}
+
+test "a run warns just when the saved table is over the cap, and its figures are the table's" (
+  seed: u64,
+  is_extreme: Bool,
+) with scenarios {
+  given = each(samples.braking_designs(samples.small(seed, is_extreme), seed))
+  with_tool(() => {
+    write_file("design.json", json.encode(given))
+    result = run_command("design.json out")
+    expect result.exit_code == 0
+    bytes = read_file_bytes("out/table.bin") else panic("the run saved its table")
+    (_, after_braking) = result.stdout.cut_text("\nBraking: ")
+    lines = (after_braking else panic("the run counted its braking")).lines()
+    expect lines[1..].join("\n") == (expected_warning(given, bytes) else "")
+  })
+}
+
 test "says what's wrong with its files" with scenarios {
   with_tool(() => {
     expect run_command("x.json out") == refusal(`"x.json": no such file or folder`)

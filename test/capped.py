@@ -20,4 +20,4 @@ def check_caps(drive_path, braking_path, requests, caps):
 # At the example's top speeds, even coasting takes over 100 W.
 examples = HERE.parent / "examples"
 check_caps(examples / "commuter.json", examples / "commuter_braking.json", 30, (0, 100, 275))
-check_caps(HERE / "largest.json", HERE / "largest_braking.json", 255, (300,))
+check_caps(HERE / "largest.json", HERE / "largest_braking.json", 255, (0, 300))

@@ -164,16 +164,17 @@ def check_braking_rivals(motor, step, rpm, wanted, d, q, is_marked):
 # The design is the last one that was checked, with braking added.
 def check_braking(path, requests):
     drive = Path("results/table.bin").read_bytes()
-    subprocess.run([os.environ["PROGRAM"], path, "braking"], check=True, timeout=20)
+    printed = subprocess.check_output([os.environ["PROGRAM"], path, "braking"], text=True, timeout=20)
     design = json.loads(path.read_text(), parse_float=Fraction)
     exact, rough = Motor(design, Fraction), Motor(design, float)
     data = Path("braking/table.bin").read_bytes()
     assert data[: len(drive) + 4] == b"SCT2" + drive[4:] + struct.pack("<I", requests)
 
-    rows, _, milliamps, step_rpm, millinewton_meters = struct.unpack_from("<4HI", data, 4)
+    rows, columns, milliamps, step_rpm, millinewton_meters = struct.unpack_from("<4HI", data, 4)
     step = Fraction(milliamps, 1000)
     entries = list(struct.iter_unpack("<hH", data[len(drive) + 4 :]))
     assert len(entries) == rows * requests and set(entries[:requests]) == {(0, 0x8000)}
+    hot = []
     for n, (d_steps, word) in enumerate(entries[requests:], requests):
         rpm = n // requests * step_rpm
         wanted = Fraction((n % requests + 1) * millinewton_meters, 1000)
@@ -184,8 +185,27 @@ def check_braking(path, requests):
         if exact.heat(d, q) > exact.max_heat:
             # It only coasts, and needs every step of its d current.
             assert q == 0 and exact.load(rpm, d + step, 0) > 1 - 4e-7, (rpm, wanted)
+            hot.append((rpm, exact.heat(d, q)))
         if n % (len(entries) // 41) == 0:
             check_braking_rivals(rough, float(step), rpm, *map(float, (wanted, d, q)), is_marked)
+
+    for row in range(rows):
+        d_steps, word = struct.unpack_from("<hH", drive, 16 + 4 * row * columns)
+        heat = exact.heat(d_steps * step, (word & 0x7FFF) * step)
+        if heat > exact.max_heat:
+            hot.append((row * step_rpm, heat))
+    check_warning(printed, hot)
+
+
+# Each hot entry, for braking or a closed throttle, is given as its speed and its heat.
+def check_warning(printed, hot):
+    expected = []
+    if hot:
+        speeds, heats = zip(*hot)
+        count = "1 entry" if len(hot) == 1 else f"{len(hot)} entries"
+        watts = math.ceil(max(heats))
+        expected = [f"Over the cap while coasting: {count} from {min(speeds)} rpm, with up to {watts} W"]
+    assert printed.partition("\nBraking: ")[2].splitlines()[1:] == expected, (printed, expected)
 
 
 # The digest is of what the program wrote before it had braking, or before braking had a cap.
