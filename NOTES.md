@@ -1,11 +1,7 @@
 # Notes
 
 ## Open questions
-- **Is it right that an entry which doesn't brake may be hotter than `max_winding_watts`?** At high
-  speed, even no braking takes d current, or the magnets would exceed the battery's voltage. The
-  commuter example burns 251.6 W that way at 1,500 rpm. With a lower cap, no entry can keep both the
-  cap and rule 1, and the ticket keeps the rows. For now rule 1 wins, as rule 8 says. The other ways
-  out are to end the table sooner, or to refuse the design.
+None.
 
 ## Rules that must always hold
 1. No entry, as the integers that my controller reads, exceeds the motor's current, the battery's
@@ -28,6 +24,8 @@
    equal the cap. The cap is one of the limits on braking's permitted pairs, and not on the drive's.
    If a marked request has no permitted pair that's weaker, not even one that coasts, it coasts with
    the least heat that rule 1 allows. No other braking entry is over the cap.
+9. The run prints `Over the cap while coasting` just when a braking or closed-throttle entry is hotter
+   than my cap, and that line's figures are true of the table.
 
 ## Other rules
 - A drive entry's q current is never negative. Its d current may be positive, where that's the better

@@ -90,7 +90,18 @@ marked and gets 11.06 Nm, with 274.9 W.
 - **At high speed, an entry that doesn't brake can be over the cap.** Even coasting takes d current
   there, to keep the voltage limit, and that limit comes first. If a marked request has no weaker
   pair within the cap, it coasts with the least d current that's safe. For the example, that burns
-  48 W at 1,000 rpm and 252 W at 1,500 rpm, so a cap of 275 W holds for every braking entry.
+  48 W at 1,000 rpm and 252 W at 1,500 rpm, so a cap of 275 W holds for every braking entry. A
+  gentle request never brakes harder to run cooler.
+- **So can a closed throttle,** which is the drive entry for no torque. It has the least total loss,
+  so it may use d current at any speed.
+
+If any such entry is over the cap, the run ends with one more line, and still exits with 0. With a cap
+of 100 W, the example prints:
+
+    Over the cap while coasting: 439 entries from 1150 rpm, with up to 252 W
+
+That counts the braking and closed-throttle entries whose heat is above the cap, and no other drive
+entry. The speed is the slowest row that has one, and the watts are the hottest one's, rounded up.
 
 In table.csv, each speed's braking lines come before its drive lines, hardest first. The request, q
 and torque carry their signs, and the battery's current is negative when it's charging.

@@ -5,6 +5,7 @@ import ./current_table { Table }
 import ./design { Design }
 import ./grid { Grid }
 import ./output_folder
+import ./overheating
 
 // Finds a scooter motor's most efficient currents for every speed and torque.
 data Options {
@@ -38,6 +39,14 @@ fn print_summary(table: Table) {
     torques = table.design.braking_count().with_noun("torque", "torques")
     marked_braking = table.braking_rows.sum(row => row.count(entry => entry.is_unreachable))
     Console.print("Braking: {speeds} by {torques}, with {marked_braking} marked unreachable")
+  }
+
+  if overheating.find(table) is some(hot) {
+    // `with_noun` would put commas in a large count, and the other lines have none.
+    entries = if hot.entry_count == 1 { "1 entry" } else { "{hot.entry_count} entries" }
+    Console.print(
+      "Over the cap while coasting: {entries} from {hot.slowest_rpm} rpm, with up to {hot.max_watts} W"
+    )
   }
 }
 

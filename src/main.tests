@@ -236,7 +236,10 @@ test "heat may equal the cap, and a cap of 0 marks every request" with scenarios
 }
 
 test "a cap that's out of reach marks nothing more, and one of 0 keeps every row" with scenarios {
-  (max_winding_watts, marked): (design.Watts, Int) = each((10_000, 190), (0, 480))
+  (max_winding_watts, marked, warning): (design.Watts, Int, Str) = each(
+    (10_000, 190, ""),
+    (0, 480, "\nOver the cap while coasting: 255 entries from 100 rpm, with up to 253 W"),
+  )
   expect_summary(
     Design {
       ..commuter_design,
@@ -245,7 +248,7 @@ test "a cap that's out of reach marks nothing more, and one of 0 keeps every row
     },
     """
       16 speeds by 45 torques, with 317 marked unreachable
-      Braking: 16 speeds by 30 torques, with {marked} marked unreachable
+      Braking: 16 speeds by 30 torques, with {marked} marked unreachable{warning}
       """,
   )
 }
@@ -291,6 +294,20 @@ test "coasting with just the cap's heat isn't over it" with scenarios {
     4 speeds by 5 torques, with 1 marked unreachable
     Braking: 4 speeds by 3 torques, with 6 marked unreachable{warning}
     """)
+}
+
+test "a count of thousands has no comma, as in the other lines" with scenarios {
+  expect_summary(
+    Design {
+      ..commuter_design,
+      braking: Braking { max_charge_amps: 10, max_newton_meters: 22, max_winding_watts: 0 },
+    },
+    """
+      61 speeds by 45 torques, with 1199 marked unreachable
+      Braking: 61 speeds by 44 torques, with 2684 marked unreachable
+      Over the cap while coasting: 1336 entries from 25 rpm, with up to 252 W
+      """,
+  )
 }
 
 fn word_at(bytes: [u8], at: Int) -> Int { bytes.le16(at) else panic("table.bin is cut short") }

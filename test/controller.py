@@ -2,6 +2,7 @@
 # Runs the built program, with its real vector instructions, on the example and on the largest
 # design that it accepts, with and without braking. Then reads table.bin as a controller would, and
 # checks it in exact fractions.
+import fcntl
 import hashlib
 import json
 import math
@@ -161,10 +162,17 @@ def check_braking_rivals(motor, step, rpm, wanted, d, q, is_marked):
         assert motor.loss(rpm, d, q) <= min(losses) * (1 + 1e-5), (rpm, wanted)
 
 
+# The scripts run side by side, and a run uses every core. So the timed ones take turns.
+def run_in_time(*args):
+    with open(__file__) as turn:
+        fcntl.flock(turn, fcntl.LOCK_EX)
+        return subprocess.check_output([os.environ["PROGRAM"], *args], text=True, timeout=20)
+
+
 # The design is the last one that was checked, with braking added.
 def check_braking(path, requests):
     drive = Path("results/table.bin").read_bytes()
-    printed = subprocess.check_output([os.environ["PROGRAM"], path, "braking"], text=True, timeout=20)
+    printed = run_in_time(path, "braking")
     design = json.loads(path.read_text(), parse_float=Fraction)
     exact, rough = Motor(design, Fraction), Motor(design, float)
     data = Path("braking/table.bin").read_bytes()
