@@ -44,8 +44,14 @@ test "writes each file, and says where the table ends" with scenarios {
     expect read_file_bytes("out/table.bin") == table_file.encode(table)
     expect read_file("out/table.csv") == plain_reports.entries(table)
     expect read_file("out/efficiency.csv") == plain_reports.efficiency_map(table)
-    expect read_file("out/top_speed.csv")
-      == "torque_nm,top_rpm,capped_by_max_rpm\n0,1975,0\n3,1458,0\n6,810,0\n9,,0\n"
+    expect read_file("out/top_speed.csv") == """
+      torque_nm,top_rpm,capped_by_max_rpm,table_rpm
+      0,1975,0,1500
+      3,1458,0,1000
+      6,810,0,500
+      9,,0,
+
+      """
   })
 }
 
@@ -356,6 +362,23 @@ test "a run warns just when the saved table is over the cap, and its figures are
     (_, after_braking) = result.stdout.cut_text("\nBraking: ")
     lines = (after_braking else panic("the run counted its braking")).lines()
     expect lines[1..].join("\n") == (expected_warning(given, bytes) else "")
+  })
+}
+
+fn top_speed_lines(given: Design) -> List<Text> {
+  write_file("design.json", json.encode(given))
+  expect run_command("design.json out").exit_code == 0
+  csv = read_file("out/top_speed.csv") else panic("the run saved its top speeds")
+  csv.lines().map(line => Text(line))
+}
+
+test "lists the speed that the table delivers beside the motor's" with scenarios {
+  with_tool(() => {
+    fine = top_speed_lines(design.parse(commuter_with_cap("275")))
+    expect [fine[1], fine[39], fine[45]] == ["0,1500,1,1500", "19,377,0,375", "22,,0,"]
+
+    coarse = top_speed_lines(coarse_commuter)
+    expect [coarse[1], coarse[39]] == ["0,1737,0,1500", "19,377,0,250"]
   })
 }
 
