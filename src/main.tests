@@ -382,6 +382,32 @@ test "lists the speed that the table delivers beside the motor's" with scenarios
   })
 }
 
+test "the saved table gives each torque unmarked up to its table_rpm, and in no faster row" (
+  seed: u64,
+  is_extreme: Bool,
+) with scenarios {
+  drive = samples.small(seed, is_extreme)
+  given = each(drive, samples.with_braking(drive, seed))
+  with_tool(() => {
+    lines = top_speed_lines(given)
+    bytes = read_file_bytes("out/table.bin") else panic("the run saved its table")
+    (rows, columns, step_rpm) = (word_at(bytes, 4), word_at(bytes, 6), word_at(bytes, 10))
+    expect lines.size == 1 + columns
+    for column, line in lines[1..] {
+      cells = line.split(',').list()
+      expect cells.size == 4
+      var fastest = ""
+      for row in 0..rows {
+        is_marked = word_at(bytes, 16 + 4 * (row * columns + column) + 2) >= 0x8000
+        expect is_marked == (row * step_rpm > (cells[3].to_int() else -1))
+        if not is_marked { fastest = "{row * step_rpm}" }
+      }
+
+      expect cells[3] == fastest
+    }
+  })
+}
+
 test "says what's wrong with its files" with scenarios {
   with_tool(() => {
     expect run_command("x.json out") == refusal(`"x.json": no such file or folder`)

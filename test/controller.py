@@ -2,11 +2,13 @@
 # Runs the built program, with its real vector instructions, on the example and on the largest
 # design that it accepts, with and without braking. Then reads table.bin as a controller would, and
 # checks it in exact fractions.
+import csv
 import fcntl
 import hashlib
 import json
 import math
 import os
+import re
 import struct
 import subprocess
 from fractions import Fraction
@@ -136,6 +138,7 @@ def check(path, shape, checks_every_loss):
                 least = least_loss(rough, float(step), rpm, float(wanted))
                 assert rough.loss(rpm, d, q) <= least * (1 + 1e-5), (rpm, wanted)
 
+    check_table_speeds("results")
     if checks_every_loss:
         check_every_loss(rough, float(step), reached)
 
@@ -203,6 +206,7 @@ def check_braking(path, requests):
         if heat > exact.max_heat:
             hot.append((row * step_rpm, heat))
     check_warning(printed, hot)
+    check_table_speeds("braking")
 
 
 # Each hot entry, for braking or a closed throttle, is given as its speed and its heat.
@@ -216,10 +220,25 @@ def check_warning(printed, hot):
     assert printed.partition("\nBraking: ")[2].splitlines()[1:] == expected, (printed, expected)
 
 
-# The digest is of what the program wrote before it had braking, or before braking had a cap.
+# The table gives each torque unmarked in every row up to its table_rpm, and in no faster one.
+def check_table_speeds(folder):
+    data = Path(folder, "table.bin").read_bytes()
+    rows, columns, _, step_rpm = struct.unpack_from("<4H", data, 4)
+    entries = list(struct.iter_unpack("<hH", data[16 : 16 + 4 * rows * columns]))
+    lines = list(csv.DictReader(Path(folder, "top_speed.csv").read_text().splitlines()))
+    assert len(lines) == columns
+    for column, line in enumerate(lines):
+        unmarked = [row * step_rpm for row, (_, word) in enumerate(entries[column::columns]) if word < 0x8000]
+        assert line["table_rpm"] == str(max(unmarked, default="")), line
+        assert unmarked == list(range(0, int(line["table_rpm"] or -1) + 1, step_rpm)), line
+
+
+# The digest is of what the program first wrote for the design, when top_speed.csv had no fourth
+# column.
 def check_unchanged(folder, digest):
-    names = "table.bin", "table.csv", "efficiency.csv", "top_speed.csv"
+    names = "table.bin", "table.csv", "efficiency.csv"
     contents = b"".join(Path(folder, name).read_bytes() for name in names)
+    contents += re.sub(rb",(table_rpm|\d*)\n", b"\n", Path(folder, "top_speed.csv").read_bytes())
     assert hashlib.sha256(contents).hexdigest() == digest
 
 
