@@ -17,9 +17,11 @@ None.
    loss. The plain version finds the same losses, within 0.001%.
 5. I never get a lurch: no drive entry brakes, no braking entry drives, a closed throttle makes no
    torque, and no entry is a whole step of q current beyond my request.
-6. The motor can make each torque at the top speed that's listed for it, and not 1 rpm faster.
+6. The motor can make each torque at its `top_rpm`, and not 1 rpm faster. The table gives each torque
+   unmarked in every row up to its `table_rpm`, and in no faster one.
 7. A design without braking gives the same bytes as it did before there was braking, as fast. One
-   without `max_winding_watts` gives the same bytes as it did before there was a cap, as fast.
+   without `max_winding_watts` gives the same bytes as it did before there was a cap, as fast. The
+   one exception is top_speed.csv's `table_rpm` column, which every design has.
 8. No entry brakes with more heat in the windings than my cap. Heat is the exact copper loss, and may
    equal the cap. The cap is one of the limits on braking's permitted pairs, and not on the drive's.
    If a marked request has no permitted pair that's weaker, not even one that coasts, it coasts with
@@ -41,7 +43,6 @@ None.
 - Drive efficiency is the shaft's power over the battery's. It's 0 at rest, with no torque, and
   wherever iron loss takes all the power.
 - A number in table.csv that rounds to zero has no sign.
-- Top speeds stop at `max_rpm`, and top_speed.csv has a column that says which did.
 - A design with an unknown field, or a number that would have to be rounded, is refused. So is
   a null for `braking` or for its `max_winding_watts`.
 - A `max_winding_watts` in quotes is refused, though the other decimals may be in quotes.

@@ -14,7 +14,13 @@ current weakens the magnets' field to allow more speed. A design may also ask fo
 | table.bin | The integer table, for the controller |
 | table.csv | The same entries, each with its torque, battery current and losses |
 | efficiency.csv | The efficiency map, in percent, by speed and torque. Unreachable cells are empty |
-| top_speed.csv | The highest rpm for each torque, or nothing if the motor can't make it |
+| top_speed.csv | The highest rpm for each torque, both the motor's and the table's |
+
+In top_speed.csv, `top_rpm` is the highest whole rpm at which the motor can make the torque. It stops
+at `max_rpm`, and `capped_by_max_rpm` is 1 where it did. **What a rider gets is `table_rpm`,** the
+speed of the fastest row whose drive entry for that torque isn't marked. Each is empty if there's no
+such speed. The example's line `19,377,0,375` says that the motor could make 19 Nm up to 377 rpm, and
+that the table gives it up to 375 rpm.
 
 It exits with 2 for a bad command line or design, and with 3 if it can't write its results.
 
@@ -133,6 +139,11 @@ All numbers are little-endian.
 Between two rows, a controller should use the faster one. The table promises nothing above its last
 row, or for a blend of entries.
 
+**A blend can exceed the charging limit,** as when a controller ramps from one entry to another. It
+burns less in the windings than its ends do, and the battery gets the rest. With a `max_charge_amps`
+of 0, the example's pair halfway from a closed throttle to 14 Nm of braking at 225 rpm charges at
+1.66 A, though neither entry charges at all.
+
 ## How it searches
 The grid is every pair of integers that the table could hold, so no rounding comes after the limits
 are tested. SIMD loops calculate the torque, voltage and losses of the pairs that just reach each
@@ -217,8 +228,8 @@ generated motors from across the ranges:
 The rest is only tested too:
 - The search picks the very pairs that a search of every d current does, ties included.
 - The CSV files are byte for byte what plain formatting writes.
-- The two designs without braking that are named above give the same bytes as before it was added,
-  and the two with braking and no cap give the same as before there was one.
+- Apart from `table_rpm`, the two designs without braking that are named above give the same bytes as
+  before it was added, and the two with braking and no cap give the same as before there was one.
 - A run that can't write one of the four files replaces none. They stay together if the folder is
   moved, or if two runs share it.
 - After a simulated kill, power cut or disk failure, each file is whole, and table.bin is never newer

@@ -121,6 +121,12 @@ pub fn Table.braking_entry(self, index: Size, column: Size) -> Entry {
   @braking_rows[index][column]
 }
 
+// The speed of the fastest row whose drive entry for this request isn't marked, if there is one.
+pub fn Table.top_rpm(self, request: Size) -> Int? {
+  index = try @rows.find_last_where(row => not entry_of(row, request).is_unreachable)
+  index * @design.axes.step_rpm
+}
+
 pub fn build(currents: Grid) -> Table {
   claim result.design == currents.design
 

@@ -27,7 +27,7 @@ fn write(output: Output, table: Table, add: fn([u8]) fails io.Error) {
   match output {
     :entries => reports.entries(table, add)
     :efficiency => reports.efficiency_map(table, add)
-    :top_speeds => add(reports.top_speeds(table.design.axes, top_speed.curve(Grid(table.design))))
+    :top_speeds => add(reports.top_speeds(table, top_speed.curve(Grid(table.design))))
     :controller => add(table_file.encode(table))
   }
 }

@@ -217,13 +217,19 @@ simd fn store_efficiencies(
   at
 }
 
-// A line for each torque. Its speed is left empty if the motor can't make it at all.
-pub fn top_speeds(axes: Axes, curve: [Int?]) -> Text {
-  var csv = "torque_nm,top_rpm,capped_by_max_rpm\n"
+// A line for each torque, with the motor's top speed from the curve, and then the table's.
+pub fn top_speeds(table: Table, curve: [Int?]) -> Text {
+  axes = table.design.axes
+  var csv = "torque_nm,top_rpm,capped_by_max_rpm,table_rpm\n"
   for request, top in curve {
-    rpm_text = if top is some(rpm) { "{rpm}" } else { "" }
-    csv.add("{request_label(axes, request)},{rpm_text},{Int(top == axes.max_rpm)}\n")
+    csv.add("{request_label(axes, request)},{speed_cell(top)},{Int(top == axes.max_rpm)},")
+    csv.add("{speed_cell(table.top_rpm(request))}\n")
   }
 
   csv
+}
+
+// It's empty if no speed has the torque.
+fn speed_cell(speed: Int?) -> Text {
+  if speed is some(rpm) { "{rpm}" } else { "" }
 }

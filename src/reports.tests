@@ -117,12 +117,12 @@ test "the efficiency map's braking columns are in the same order" {
 }
 
 test "the top speeds say which are only the table's own end" {
-  expect top_speeds(round_axes, [3_000, 1_458, 0, none]) == """
-    torque_nm,top_rpm,capped_by_max_rpm
-    0,3000,1
-    3,1458,0
-    6,0,0
-    9,,0
+  expect top_speeds(current_table.build(Grid(round)), [3_000, 1_458, 0, none]) == """
+    torque_nm,top_rpm,capped_by_max_rpm,table_rpm
+    0,3000,1,1500
+    3,1458,0,1000
+    6,0,0,500
+    9,,0,
 
     """
 }
