@@ -579,6 +579,7 @@ table Mistake    | good: Str | bad: Str  | message: Str {
   no_poles       | `": 15,`  | `": 0,`   | `"motor.pole_pairs": must be 1 to 100`
   negative       | "42"      | "-42"     | `"battery.min_volts": must be 0.001 to 1000`
   too_precise    | "42"      | "42.0001" | `"battery.min_volts": must have at most 3 digits after the point`
+  tiny_exponent  | "240"     | "2.4e-4"  | `"motor.d_inductance_microhenries": must have at most 3 digits after the point`
   misspelled     | "eddy"    | "edy"     | `"motor": line 9: edy_watts isn't allowed here. Did you mean eddy_watts?`
   uneven_speeds  | "1500"    | "1510"    | `"axes": max_rpm must be 1 to 255 times step_rpm, exactly`
   many_speeds    | "1500"    | "6400"    | `"axes": max_rpm must be 1 to 255 times step_rpm, exactly`
@@ -629,6 +630,9 @@ table CapMistake | watts: Str  | message: Str {
   barely_below   | "-0.001"    | "must be 0 to 10000"
   huge           | "10000.001" | "must be 0 to 10000"
   too_precise    | "275.0001"  | "must have at most 3 digits after the point"
+  tiny           | "0.0005"    | "must have at most 3 digits after the point"
+  tiny_exponent  | "1e-4"      | "must have at most 3 digits after the point"
+  zero_exponent  | "1.0005e0"  | "must have at most 3 digits after the point"
   null_cap       | "null"      | "is null"
   quoted         | `"275"`     | "must be a number"
   flag           | "true"      | "must be a number"
@@ -648,6 +652,7 @@ test "says what's wrong with a cap on heat" with scenarios {
 test "a cap on heat is optional, and is read exactly" {
   expect design.parse(commuter_braking).max_winding_watts() is none
 
-  (text, milliwatts) = each(("0", 0), ("14.999", 14_999), ("10000", 10_000_000))
+  (text, milliwatts) =
+    each(("0", 0), ("14.999", 14_999), ("10000", 10_000_000), ("2.75e2", 275_000), ("1e-3", 1))
   expect design.parse(commuter_with_cap(text)).max_winding_watts()?.units == milliwatts
 }
