@@ -45,6 +45,9 @@ None.
 - A number in table.csv that rounds to zero has no sign.
 - A design with an unknown field, or a number that would have to be rounded, is refused. So is
   a null for `braking` or for its `max_winding_watts`.
+- A decimal field's unquoted number may have an exponent. If it's in range but would have to be
+  rounded, the reason is "must have at most 3 digits after the point", however it's written. For
+  this, a range of "up to" begins just above 0, so a d inductance of `2.4e-4` gets that reason.
 - A `max_winding_watts` in quotes is refused, though the other decimals may be in quotes.
 - The output folder is made if it's missing, and the four files in it are replaced, unless one of
   them is the design. Two runs into one folder take turns.

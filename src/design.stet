@@ -2,6 +2,7 @@
 //
 // Every quantity is a decimal with three places, so that the limits can be tested exactly. The
 // ranges are far beyond any scooter's, and keep that arithmetic within 128 bits.
+import decimal
 import json { Json }
 
 pub const highest_rpm = 60_000
@@ -77,7 +78,10 @@ fn fits_axes(braking: Braking?, axes: Axes) -> Bool {
 
 // A misspelled name is refused, and so is a number that would have to be rounded.
 pub fn parse(source: [u8]) -> Design {
-  design = json.decode_strict<Design>(source)
+  design = json.decode_strict<Design>(source) catch e {
+    if not is_only_too_precise(source, e) { fail e }
+    fail json.Error { ..e, reason: "must have at most 3 digits after the point" }
+  }
 
   // The decoder also takes a Decimal in quotes, but the cap has to be a number.
   if design.max_winding_watts() is not none {
@@ -86,6 +90,32 @@ pub fn parse(source: [u8]) -> Design {
   }
 
   design
+}
+
+const number_bytes = ascii_set("0123456789+-.eE")
+
+// If a number with an exponent would have to be rounded, the decoder says that it's out of range.
+// Only the field's type knows whether it is, so this asks again with the number rounded away from
+// zero.
+fn is_only_too_precise(source: [u8], refusal: json.Error) -> Bool {
+  if refusal.cause is not :invalid { return false }
+  start = refusal.offset else return false
+  end = source.skip(start, number_bytes)
+  rounded = rounded_away_from_zero(source[start..end].utf8_lossy()) else return false
+  mended = concat([source[..start], rounded.text(), source[end..]])
+  _ = json.decode_strict<Design>(mended) catch next { return next.offset != start }
+  true
+}
+
+// Returns none unless it's a number that needs rounding, and then fits in a Quantity.
+fn rounded_away_from_zero(text: Str) -> Quantity? {
+  number = try decimal.split(text)
+  (digits, power) = number.significant()
+  extra_digits = -power - Quantity.places
+  if extra_digits <= 0 { return none }
+  kept = try "0{digits[..max(digits.size - extra_digits, 0)]}".to_int()
+  units = try kept.checked_add(1)
+  Quantity.units(if number.is_negative { -units } else { units })
 }
 
 pub fn Axes.speed_count(self) -> Int {
