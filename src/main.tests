@@ -634,7 +634,8 @@ table CapMistake | watts: Str  | message: Str {
   tiny_exponent  | "1e-4"      | "must have at most 3 digits after the point"
   zero_exponent  | "1.0005e0"  | "must have at most 3 digits after the point"
   null_cap       | "null"      | "is null"
-  quoted         | `"275"`     | "must be a number"
+  quoted_word    | `"hot"`     | "must be a number"
+  quoted_huge    | `"10001"`   | "must be 0 to 10000"
   flag           | "true"      | "must be a number"
   list           | "[275]"     | "must be a number"
 }
@@ -646,6 +647,19 @@ test "says what's wrong with a cap on heat" with scenarios {
     expect run_command("bad.json out")
       == refusal("the design is invalid: \"braking.max_winding_watts\": {mistake.message}")
     expect read_file_bytes("out/table.bin") is none
+  })
+}
+
+test "a cap on heat may be in quotes" with scenarios {
+  with_tool(() => {
+    write_file("quoted.json", commuter_with_cap(`"275"`))
+    expect run_command("quoted.json out") == CommandResult {
+      stdout: """
+        61 speeds by 45 torques, with 1199 marked unreachable
+        Braking: 61 speeds by 30 torques, with 682 marked unreachable
+
+        """,
+    }
   })
 }
 
