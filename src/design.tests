@@ -108,3 +108,16 @@ test "the digits aren't blamed where no decimal belongs, or for bad JSON" {
   expect outcome(source_with("battery", "1e-4")) == `"battery": must be an object`
   expect outcome(capped_commuter.replace("240", "02.4e-4")).starts_with("must be JSON")
 }
+
+test "every decimal in quotes is read as it is without them" (drawn: u32) {
+  field = each(Field.all)
+  number = Quantity.units(Int(drawn) % (2_000 * field.most)).text() + each("", "0", "1")
+  text = each("", "-") + number
+  expect outcome(source_with(field.path, json.quote(text)))
+    == outcome(source_with(field.path, text))
+}
+
+test "no decimal may be null" {
+  field = each(Field.all)
+  expect outcome(source_with(field.path, "null")) == "\"{field.path}\": is null"
+}
