@@ -48,7 +48,7 @@ None.
 - A decimal field's unquoted number may have an exponent. If it's in range but would have to be
   rounded, the reason is "must have at most 3 digits after the point", however it's written. For
   this, a range of "up to" begins just above 0, so a d inductance of `2.4e-4` gets that reason.
-- A `max_winding_watts` in quotes is refused, though the other decimals may be in quotes.
+- Any decimal may be in quotes, where it can't have an exponent.
 - The output folder is made if it's missing, and the four files in it are replaced, unless one of
   them is the design. Two runs into one folder take turns.
 - If the folder is moved during a run, the four files stay together.

@@ -78,18 +78,10 @@ fn fits_axes(braking: Braking?, axes: Axes) -> Bool {
 
 // A misspelled name is refused, and so is a number that would have to be rounded.
 pub fn parse(source: [u8]) -> Design {
-  design = json.decode_strict<Design>(source) catch e {
+  json.decode_strict<Design>(source) catch e {
     if not is_only_too_precise(source, e) { fail e }
     fail json.Error { ..e, reason: "must have at most 3 digits after the point" }
   }
-
-  // The decoder also takes a Decimal in quotes, but the cap has to be a number.
-  if design.max_winding_watts() is not none {
-    document = json.parse(source)
-    _ = document.at("braking").at("max_winding_watts").float()
-  }
-
-  design
 }
 
 const number_bytes = ascii_set("0123456789+-.eE")
