@@ -123,6 +123,24 @@ pub fn Table.braking_entry(self, index: Size, column: Size) -> Entry {
 
 // The speed of the fastest row whose drive entry for this request isn't marked, if there is one.
 pub fn Table.top_rpm(self, request: Size) -> Int? {
+  require request < @design.axes.request_count()
+  claim if result is some(rpm) {
+    any index in 0..@rows.size { rpm == index * @design.axes.step_rpm }
+  }
+
+  // The table gives the torque unmarked in every row up to that speed, and in no faster one.
+  claim every index in 0..@rows.size {
+    @entry(index, request).is_unreachable == (index * @design.axes.step_rpm > (result else -1))
+  }
+
+  prove every fast in 0..@rows.size {
+    every slow in 0..=fast {
+      if @entry(slow, request).is_unreachable { @entry(fast, request).is_unreachable }
+    }
+  } by {
+    faster_rows_stay_marked(self, slow, fast, request)
+  }
+
   index = try @rows.find_last_where(row => not entry_of(row, request).is_unreachable)
   index * @design.axes.step_rpm
 }
@@ -179,6 +197,17 @@ pub proof fn marks_only_what_is_out_of_reach(table: Table, index: Int, request: 
   }
 
   prove peaks.is_strongest(design, rpm, table.rows[index].strongest.unpacked())
+}
+
+proof fn faster_rows_stay_marked(table: Table, slow: Int, fast: Int, request: Int) {
+  require 0 <= slow <= fast < table.rows.size, 0 <= request < table.design.axes.request_count()
+  claim if table.entry(slow, request).is_unreachable { table.entry(fast, request).is_unreachable }
+
+  step_rpm = table.design.axes.step_rpm
+  wanted = limits.spec_requested_torque(table.design, request)
+  marks_only_what_is_out_of_reach(table, slow, request)
+  marks_only_what_is_out_of_reach(table, fast, request)
+  limits.less_is_easier(table.design, fast * step_rpm, wanted, slow * step_rpm, wanted)
 }
 
 // At any speed that the table leaves out, every pair brakes or breaks a limit.
