@@ -205,6 +205,8 @@ proof fn faster_rows_stay_marked(table: Table, slow: Int, fast: Int, request: In
 
   step_rpm = table.design.axes.step_rpm
   wanted = limits.spec_requested_torque(table.design, request)
+
+  // A mark says that the motor can't make the torque, and more speed never helps it to.
   marks_only_what_is_out_of_reach(table, slow, request)
   marks_only_what_is_out_of_reach(table, fast, request)
   limits.less_is_easier(table.design, fast * step_rpm, wanted, slow * step_rpm, wanted)

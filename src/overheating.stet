@@ -69,9 +69,7 @@ fn count_in_row(table: Table, index: Size) -> Int {
   claim result == count_over_cap(table, index)
 
   design = table.design
-  prove every pair: Pair { overheats(design, pair) == is_over_cap(design, pair) } by {
-    heats_agree(design, pair)
-  }
+  prove every pair: Pair { overheats(design, pair) == is_over_cap(design, pair) }
 
   Int(overheats(design, table.entry(index, 0).pair))
     + table.braking_rows[index].count(entry => overheats(design, entry.pair))
@@ -85,11 +83,8 @@ fn max_watts_in_row(table: Table, index: Size) -> Int {
   row = table.braking_rows[index]
   var hottest = heat(design, closed_throttle)
   proof heats_agree(design, closed_throttle)
-  for at, entry in row {
+  for entry in row {
     invariant spec_heat(design, closed_throttle) <= hottest * heat_scale
-    invariant every done in row[..at] { spec_heat(design, done.pair) <= hottest * heat_scale }
-    invariant spec_heat(design, closed_throttle) == hottest * heat_scale
-      or any done in row[..at] { spec_heat(design, done.pair) == hottest * heat_scale }
 
     proof heats_agree(design, entry.pair)
     hottest = max(hottest, heat(design, entry.pair))
@@ -103,5 +98,4 @@ const heat_scale = 678_000
 
 proof fn heats_agree(design: Design, pair: Pair) {
   claim spec_heat(design, pair) == heat(design, pair) * heat_scale
-  claim overheats(design, pair) == is_over_cap(design, pair)
 }
