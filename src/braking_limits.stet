@@ -79,17 +79,13 @@ pub inline fn overcharges(design: Design, rpm: Rpm, pair: Pair) -> Bool {
   3 * (shaft - windings) > 2 * limits.supply_voltage(design) * design.max_charge_amps().units
 }
 
-pub inline fn heat(design: Design, pair: Pair) -> i128 {
-  id = limits.milliamps(design, pair.d)
-  iq = limits.milliamps(design, pair.q)
-  i128(3 * design.motor.resistance_milliohms.units) * (id * id + iq * iq)
-}
-
 pub inline fn overheats(design: Design, pair: Pair) -> Bool {
   claim result == not is_within_cap(design, pair)
 
   cap = design.max_winding_watts() else return false
-  heat(design, pair) > cap.units * milliwatt
+  id = limits.milliamps(design, pair.d)
+  iq = limits.milliamps(design, pair.q)
+  i128(3 * design.motor.resistance_milliohms.units) * (id * id + iq * iq) > cap.units * milliwatt
 }
 
 pub spec fn drawn_power(design: Design, rpm: Int, pair: Pair) -> Int {

@@ -1,11 +1,11 @@
 // The braking and closed-throttle entries that are hotter than the cap on heat. At speed, even
 // coasting takes d current, so a table may need them, and the engineer has to be told.
-import ./braking_limits { heat, overheats }
+import ./braking_limits { milliwatt }
 import ./current_table { Table, spec_heat }
-import ./design { Design }
+import ./design { Design, Watts }
 import ./limits { Pair }
 
-const watt = 1_000 * braking_limits.milliwatt
+const watt = 1_000 * milliwatt
 
 pub data Overheating {
   entry_count: Int,
@@ -26,12 +26,16 @@ spec fn count_over_cap(table: Table, index: Int) -> Int {
     + table.braking_rows[index].count(entry => is_over_cap(table.design, entry.pair))
 }
 
+spec fn is_within(design: Design, pair: Pair, watts: Int) -> Bool {
+  opaque
+  spec_heat(design, pair) <= watts * limits.spec_watts(1)
+}
+
 // Neither the row's closed throttle nor any of its braking entries is hotter than this.
 spec fn stays_within(table: Table, index: Int, watts: Int) -> Bool {
   if not 0 <= index < table.rows.size { return true }
-  limit = watts * limits.spec_watts(1)
-  spec_heat(table.design, table.entry(index, 0).pair) <= limit
-    and every entry in table.braking_rows[index] { spec_heat(table.design, entry.pair) <= limit }
+  is_within(table.design, table.entry(index, 0).pair, watts)
+    and every entry in table.braking_rows[index] { is_within(table.design, entry.pair, watts) }
 }
 
 pub fn find(table: Table) -> Overheating? {
@@ -54,8 +58,8 @@ pub fn find(table: Table) -> Overheating? {
       and any index in 0..rows { not stays_within(table, index, found.max_watts - 1) }
   }
 
-  if table.design.max_winding_watts() is none { return none }
-  counts = List.filled_by(table.rows.size, index => count_in_row(table, index))
+  cap = try table.design.max_winding_watts()
+  counts = List.filled_by(table.rows.size, index => count_in_row(table, index, cap))
   first = try counts.find_where(count => count > 0)
   watts = List.filled_by(table.rows.size, index => max_watts_in_row(table, index))
   Overheating {
@@ -65,37 +69,74 @@ pub fn find(table: Table) -> Overheating? {
   }
 }
 
-fn count_in_row(table: Table, index: Size) -> Int {
+// A pair's heat is the product of these two. So entries are compared by their squares, which is far
+// quicker than working out each one's heat in 128 bits.
+fn square(pair: Pair) -> Int { pair.d * pair.d + pair.q * pair.q }
+
+fn heat_per_square(design: Design) -> Int {
+  step = design.axes.step_amps.units
+  3 * design.motor.resistance_milliohms.units * step * step
+}
+
+fn count_in_row(table: Table, index: Size, cap: Watts) -> Int {
+  proved require table.design.max_winding_watts() == cap
   claim result == count_over_cap(table, index)
 
-  design = table.design
-  prove every pair: Pair { overheats(design, pair) == is_over_cap(design, pair) }
+  max_square = cap.units * milliwatt / heat_per_square(table.design)
+  prove every pair: Pair {
+    (square(pair) > max_square) == is_over_cap(table.design, pair)
+  } by {
+    heat_factors(table.design, pair)
+  }
 
-  Int(overheats(design, table.entry(index, 0).pair))
-    + table.braking_rows[index].count(entry => overheats(design, entry.pair))
+  Int(square(table.entry(index, 0).pair) > max_square)
+    + table.braking_rows[index].count(entry => square(entry.pair) > max_square)
 }
 
 fn max_watts_in_row(table: Table, index: Size) -> Int {
   claim stays_within(table, index, result) and not stays_within(table, index, result - 1)
 
-  design = table.design
   closed_throttle = table.entry(index, 0).pair
   row = table.braking_rows[index]
-  var hottest = heat(design, closed_throttle)
-  proof heats_agree(design, closed_throttle)
-  for entry in row {
-    invariant spec_heat(design, closed_throttle) <= hottest * heat_scale
+  var largest = square(closed_throttle)
+  for at, entry in row {
+    invariant square(closed_throttle) <= largest
+    invariant every done in row[..at] { square(done.pair) <= largest }
+    invariant square(closed_throttle) == largest
+      or any done in row[..at] { square(done.pair) == largest }
 
-    proof heats_agree(design, entry.pair)
-    hottest = max(hottest, heat(design, entry.pair))
+    largest = max(largest, square(entry.pair))
   }
 
-  Int((hottest + watt - 1) / watt)
+  watts_rounded_up(table.design, largest)
 }
 
-// The motor's equations count power in a unit that's this many times finer than the cap's.
-const heat_scale = 678_000
+fn watts_rounded_up(design: Design, largest: Int) -> Int {
+  require largest >= 0
+  claim every pair: Pair {
+    if square(pair) <= largest { is_within(design, pair, result) }
+  }
 
-proof fn heats_agree(design: Design, pair: Pair) {
-  claim spec_heat(design, pair) == heat(design, pair) * heat_scale
+  claim every pair: Pair {
+    if square(pair) == largest { not is_within(design, pair, result - 1) }
+  }
+
+  watts = Int((i128(heat_per_square(design)) * largest + watt - 1) / watt)
+  prove every pair: Pair {
+    (if square(pair) <= largest { is_within(design, pair, watts) })
+      and (if square(pair) == largest { not is_within(design, pair, watts - 1) })
+  } by {
+    heat_factors(design, pair)
+    if square(pair) <= largest {
+      mul_monotonic(square(pair), largest, heat_per_square(design))
+    }
+  }
+
+  watts
+}
+
+// The motor's equations count power in a finer unit than the cap does.
+proof fn heat_factors(design: Design, pair: Pair) {
+  claim spec_heat(design, pair) * watt
+    == heat_per_square(design) * square(pair) * limits.spec_watts(1)
 }
