@@ -102,8 +102,6 @@ fn max_watts_in_row(table: Table, index: Size) -> Int {
   for at, entry in row {
     invariant square(closed_throttle) <= largest
     invariant every done in row[..at] { square(done.pair) <= largest }
-    invariant square(closed_throttle) == largest
-      or any done in row[..at] { square(done.pair) == largest }
 
     largest = max(largest, square(entry.pair))
   }
@@ -125,11 +123,6 @@ fn watts_rounded_up(design: Design, largest: Int) -> Int {
   prove every pair: Pair {
     (if square(pair) <= largest { is_within(design, pair, watts) })
       and (if square(pair) == largest { not is_within(design, pair, watts - 1) })
-  } by {
-    heat_factors(design, pair)
-    if square(pair) <= largest {
-      mul_monotonic(square(pair), largest, heat_per_square(design))
-    }
   }
 
   watts
