@@ -99,7 +99,7 @@ marked and gets 11.06 Nm, with 274.9 W.
   48 W at 1,000 rpm and 252 W at 1,500 rpm, so a cap of 275 W holds for every braking entry. A
   gentle request never brakes harder to run cooler.
 - **So can a closed throttle,** which is the drive entry for no torque. It has the least total loss,
-  so it may use d current at any speed.
+  so it may spend d current to save iron loss, even where the voltage limit needs none.
 
 If any such entry is over the cap, the run ends with one more line, and still exits with 0. With a cap
 of 100 W, the example prints:
@@ -175,7 +175,7 @@ rules below. Every rule also relies on these things, which are only tested:
 - That a run finishes. A failed check would stop it, and so would an overflow.
 - That the design, with its limits and its cap, is read or refused as above.
 - That the motor's equations are the textbook's.
-- That table.bin's bytes are saved, and that the CSV files and the printed counts match the results.
+- That table.bin's bytes are saved, and that the CSV files and the printed lines match the results.
 
 The rules are about the motor's equations at `min_volts`, with pi rounded up to 355/113, and the
 pairs that a table could hold. "Torque" is what the currents make, before iron loss takes its share
@@ -190,7 +190,7 @@ For driving:
 - No entry brakes, or has a step of q current that its request doesn't need. A request for no torque
   makes none.
 - The table ends before `max_rpm` only where every pair brakes or breaks a limit.
-- The motor can make at least each listed torque at every whole rpm up to its top speed, and at no
+- The motor can make at least each listed torque at every whole rpm up to its `top_rpm`, and at no
   faster one up to `max_rpm`.
 
 For braking, where [*permitted* and *meets*](#braking) are as above:
@@ -205,8 +205,14 @@ For braking, where [*permitted* and *meets*](#braking) are as above:
 - **An entry that coasts can be over the cap.** It's then marked and has no q current, and no cooler
   way to coast keeps the other limits. A closed throttle uses a drive entry, which has no cap.
 
-**Proved:** the bytes that are made for table.bin hold the header's numbers and just those entries,
-laid out as above.
+**Proved,** of a table that has passed those checks:
+- The bytes that are made for table.bin hold the header's numbers and just those entries, laid out as
+  above.
+- The table gives each torque unmarked in every row up to its `table_rpm`, which is a row's speed, and
+  in no faster one. Writing that speed in top_speed.csv is only tested.
+- Figures for `Over the cap while coasting` are found just when a braking or closed-throttle entry is
+  hotter than the cap, and the count, the speed and the watts are as described above. Printing them is
+  only tested.
 
 **Proved in part:** that the drive's search skips no better pair.
 - The search goes outward from its best pair. It may stop at a d current where making just the
@@ -227,6 +233,9 @@ generated motors from across the ranges:
 
 The rest is only tested too:
 - The search picks the very pairs that a search of every d current does, ties included.
+- For generated designs, the line about the cap and `table_rpm` agree with the saved table.bin.
+- In every decimal field, a number that's only too precise is refused for its digits, whatever its
+  exponent, and a plain number is read the same in quotes.
 - The CSV files are byte for byte what plain formatting writes.
 - Apart from `table_rpm`, the two designs without braking that are named above give the same bytes as
   before it was added, and the two with braking and no cap give the same as before there was one.
@@ -239,4 +248,5 @@ A script reads the built program's table.bin, for the example and at the largest
 every entry's limits and mark in exact fractions. It also tries every d current for a lower loss, for
 each entry that the example reaches and for a spread of the largest table's. With braking, it checks
 every entry's four limits and mark in the same way, and tries every d current for a spread of them.
-Another does so with caps on heat, and checks every braking entry's heat too.
+Another does so with caps on heat, and checks every braking entry's heat too. Both check `table_rpm`,
+and any line about the cap, against table.bin.
