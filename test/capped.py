@@ -22,11 +22,11 @@ def check_caps(drive_path, braking_path, requests, caps):
 # At the example's top speeds, even coasting takes over 100 W.
 examples = HERE.parent / "examples"
 check_caps(examples / "commuter.json", examples / "commuter_braking.json", 30, {
-    0: "bd9a605a91b351365cd7721ce79449dcc9a5d5b00c319a6b36d11253925bae35",
-    100: "70d9f4698cdbe5000c8d83bbdef8d24725dc313fbf2811aa1871c9c4dde6a985",
-    275: "450e1be21e6919d49367003adcc55a2d7a5ff80f50f93a868e37a8a3b167abea",
+    0: "bfb6060fa9535ebb85b3cd7c6fa3792b1c60520b23594f7456b8bd71d659e959",
+    100: "2a4d495de5c4a783cf41dd2107187908e09d1d8a80568d71b4f4f566892b0ec6",
+    275: "c28be6a6ca15b34ce873d9cb31f89b50863e1215c944b4ae88d12ec52a602229",
 })
 check_caps(HERE / "largest.json", HERE / "largest_braking.json", 255, {
-    0: "9d9c55323f23cc3750913230c6de351e9e33ca2424450704900606ce1cbe12f5",
-    300: "34a845b2d04bc1b0082f7ac6a44dd7a302ff66a31a3d3cb71a89ca1595935b2c",
+    0: "e8263e3b3016e166eb7ed11a10d99f301cdcf411917b1e993d65c87b674bca3d",
+    300: "018af5eba8f958425d859d83ed1bccf533be8642f4c5fe5bc7a7d94745b15511",
 })

@@ -8,7 +8,6 @@ import hashlib
 import json
 import math
 import os
-import re
 import struct
 import subprocess
 from fractions import Fraction
@@ -233,22 +232,20 @@ def check_table_speeds(folder):
         assert unmarked == list(range(0, int(line["table_rpm"] or -1) + 1, step_rpm)), line
 
 
-# The digest is of what the program first wrote for the design, when top_speed.csv had no fourth
-# column.
+# The digest is of all four files, so that no byte of them changes by accident.
 def check_unchanged(folder, digest):
-    names = "table.bin", "table.csv", "efficiency.csv"
+    names = "table.bin", "table.csv", "efficiency.csv", "top_speed.csv"
     contents = b"".join(Path(folder, name).read_bytes() for name in names)
-    contents += re.sub(rb",(table_rpm|\d*)\n", b"\n", Path(folder, "top_speed.csv").read_bytes())
     assert hashlib.sha256(contents).hexdigest() == digest
 
 
 if __name__ == "__main__":
     check(HERE.parent / "examples/commuter.json", (61, 45), checks_every_loss=True)
-    check_unchanged("results", "348047082376270b1fc8a1578d60f1f8af814e7a9034d8717ec045dd416029e3")
+    check_unchanged("results", "4d8375cb5a8b547febb13d54654e1077e81bbbec4899a90f8152316d106de5d9")
     check_braking(HERE.parent / "examples/commuter_braking.json", 30)
-    check_unchanged("braking", "86a5b1767b8a5c1e3c1feed7a21c87b43eb2e896e91fbcb6480eb56add99fc85")
+    check_unchanged("braking", "a2c3f1c1cbaf0b425df99e08ecf5d1b4e6db970ee376eaa5425c49bfcd06de9d")
 
     check(HERE / "largest.json", (256, 256), checks_every_loss=False)
-    check_unchanged("results", "5b30715fa4300c5533502f5ac42d74ce26c0bffe4218e701bfbb502bab42c3ee")
+    check_unchanged("results", "e2f28cb46fd057200d19667f5e29f3a64969ab9d124c0d9e86c9de53a23d94cf")
     check_braking(HERE / "largest_braking.json", 255)
-    check_unchanged("braking", "f92bffbfe658f746082d86e689fbdc58b50eda5abbe56c7f847f6713f6eeef87")
+    check_unchanged("braking", "dd08adf641aee20c08bbabcb177f3ec449b06158b8bcc1bb888aa332d00e833d")
