@@ -5,6 +5,7 @@
 part proofs/braking_limits
 
 import ./design { Design, Rpm }
+import ./heat { is_within_cap, overheats }
 import ./limits { Pair }
 
 pub spec fn is_within_charging_limit(design: Design, rpm: Int, pair: Pair) -> Bool {
@@ -24,18 +25,6 @@ pub spec fn is_safe(design: Design, rpm: Int, pair: Pair) -> Bool {
   pair.d <= 0
     and limits.spec_torque(design, pair) >= 0
     and every slower in 0..=rpm { keeps_four_limits(design, slower, pair) }
-}
-
-// Heat is counted in halves of a picowatt, which absorbs the 3/2.
-pub const milliwatt = 2_000_000_000
-
-// The copper loss is 3/2 * R * (id^2 + iq^2), at any speed.
-pub spec fn is_within_cap(design: Design, pair: Pair) -> Bool {
-  opaque
-  cap = design.max_winding_watts() else return true
-  id = pair.d * design.axes.step_amps.units
-  iq = pair.q * design.axes.step_amps.units
-  3 * design.motor.resistance_milliohms.units * (id * id + iq * iq) <= cap.units * milliwatt
 }
 
 pub spec fn is_permitted(design: Design, rpm: Int, pair: Pair) -> Bool {
@@ -77,15 +66,6 @@ pub inline fn overcharges(design: Design, rpm: Rpm, pair: Pair) -> Bool {
   shaft = limits.field_speed(design, rpm) * iq * limits.torque_flux(design, pair.d)
   windings = limits.phase_resistance(design) * (id * id + iq * iq)
   3 * (shaft - windings) > 2 * limits.supply_voltage(design) * design.max_charge_amps().units
-}
-
-pub inline fn overheats(design: Design, pair: Pair) -> Bool {
-  claim result == not is_within_cap(design, pair)
-
-  cap = design.max_winding_watts() else return false
-  id = limits.milliamps(design, pair.d)
-  iq = limits.milliamps(design, pair.q)
-  i128(3 * design.motor.resistance_milliohms.units) * (id * id + iq * iq) > cap.units * milliwatt
 }
 
 pub spec fn drawn_power(design: Design, rpm: Int, pair: Pair) -> Int {

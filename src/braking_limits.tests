@@ -1,4 +1,4 @@
-import ./design { Axes, Battery, Braking, Motor }
+import ./design { Battery, Braking, Motor }
 import ./plain
 import ./samples { round_braking, round_motor }
 
@@ -67,14 +67,4 @@ test "heat may equal the cap, and both currents count toward it" {
 test "iron loss doesn't count toward the cap" {
   motor = Motor { ..round_motor, hysteresis_watts: 100, eddy_watts: 100 }
   expect permits(samples.capped(Design { ..round_braking, motor }, 15), 500, Pair { d: 0, q: 10 })
-}
-
-test "the most heat that a pair can name doesn't overflow" {
-  design = Design {
-    ..round_braking,
-    motor: Motor { ..round_motor, resistance_milliohms: 10_000, max_amps: 1_000 },
-    axes: Axes { ..samples.round_axes, step_amps: 50 },
-  }
-
-  expect overheats(samples.capped(design, 10_000), Pair { d: -32_767, q: 32_767 })
 }

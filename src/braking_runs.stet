@@ -9,10 +9,10 @@ part proofs/braking_runs
 
 import ./bisect
 import ./braking_limits {
-  drawn_power, is_permitted, is_within_cap, keeps_three_limits, overcharges, overheats,
-  squared_voltage,
+  drawn_power, is_permitted, keeps_three_limits, overcharges, squared_voltage,
 }
 import ./design { Design, Rpm, max_current_steps }
+import ./heat { is_within_cap, overheats }
 import ./limits { DSteps, Pair, QSteps }
 
 // The pairs on one line, from one size of q to another.
@@ -139,7 +139,7 @@ fn top_at_rest(design: Design, d: DSteps, guess: Int) -> QSteps? {
   } by {
     if q > (found else -1) {
       less_is_easier_at_rest(design, d, (found else -1) + 1, q)
-      less_is_cooler(design, d, (found else -1) + 1, q)
+      heat.less_q_is_cooler(design, d, (found else -1) + 1, q)
     }
   }
 

@@ -6,6 +6,7 @@ import ./braking
 import ./braking_limits
 import ./design { Design, Rpm, Watts }
 import ./grid { Grid, Region }
+import ./heat { spec_heat }
 import ./limits { DSteps, Demand, Pair }
 import ./peaks
 
@@ -282,11 +283,6 @@ pub proof fn marks_only_braking_that_cannot_be_met(table: Table, index: Int, col
   prove braking.is_sound_row(design, rpm, table.braking_rows[index])
 }
 
-// At rest, all the power that a pair draws heats the windings. This doesn't use the cap's own sum.
-pub spec fn spec_heat(design: Design, pair: Pair) -> Int {
-  limits.spec_power(design, 0, pair.d, -pair.q)
-}
-
 // No entry brakes with more heat than the cap, so a cap of 0 marks every request. An entry is only
 // hotter if it coasts, and every safe way to coast is at least as hot.
 pub proof fn braking_never_overheats(table: Table, index: Int, column: Int, cap: Watts) {
@@ -307,27 +303,11 @@ pub proof fn braking_never_overheats(table: Table, index: Int, column: Int, cap:
   claim if cap.units == 0 { entry.is_unreachable and entry.pair.q == 0 }
 
   prove braking.is_sound_row(design, rpm, table.braking_rows[index])
-  cap_forbids_only_what_is_hotter(design, entry.pair, cap)
   prove every d: DSteps {
     if d <= entry.pair.d and entry.pair.q == 0 {
       spec_heat(design, Pair { d, q: 0 }) >= spec_heat(design, entry.pair)
     }
   } by {
-    more_d_is_hotter(design, entry.pair.d, d)
+    heat.more_d_is_hotter(design, entry.pair.d, d)
   }
-}
-
-// Nor does the cap forbid a pair that's cool enough.
-pub proof fn cap_forbids_only_what_is_hotter(design: Design, pair: Pair, cap: Watts) {
-  require design.braking is some(section) and section.max_winding_watts == cap
-  claim braking_limits.is_within_cap(design, pair)
-    == (spec_heat(design, pair) <= limits.spec_watts(cap))
-}
-
-proof fn more_d_is_hotter(design: Design, d: DSteps, more: DSteps) {
-  require more <= d <= 0
-  claim spec_heat(design, Pair { d: more, q: 0 }) >= spec_heat(design, Pair { d, q: 0 })
-
-  step = design.axes.step_amps.units
-  prove (d * step) * (d * step) <= (more * step) * (more * step)
 }

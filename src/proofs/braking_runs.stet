@@ -27,14 +27,6 @@ proof fn less_is_easier_at_rest(design: Design, d: DSteps, q: QSteps, more: QSte
   mul_monotonic((q * step) * (q * step), (more * step) * (more * step), resistance * resistance)
 }
 
-proof fn less_is_cooler(design: Design, d: DSteps, q: QSteps, more: QSteps) {
-  require q <= more, is_within_cap(design, Pair { d, q: more })
-  claim is_within_cap(design, Pair { d, q })
-
-  step = design.axes.step_amps.units
-  prove (q * step) * (q * step) <= (more * step) * (more * step)
-}
-
 // A pair that's within the limits at rest can only break the voltage's at speed.
 proof fn lower_voltage_is_safe(design: Design, rpm: Rpm, d: DSteps, from: QSteps, q: QSteps) {
   require limits.torque_flux(design, d) > 0,
