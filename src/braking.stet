@@ -4,7 +4,7 @@ part proofs/braking
 
 import cpu/simd512
 import ./band { Best, Targets }
-import ./braking_limits { is_permitted, is_safe }
+import ./braking_limits { is_permitted, spec_is_safe }
 import ./braking_runs { Run }
 import ./current_table { Entry }
 import ./design { Design, Rpm, max_current_steps }
@@ -36,8 +36,8 @@ pub spec fn is_fallback(design: Design, rpm: Int, pair: Pair, wanted: Int) -> Bo
 // safe.
 pub spec fn is_coolest_coasting(design: Design, rpm: Int, pair: Pair) -> Bool {
   opaque
-  pair.q == 0 and is_safe(design, rpm, pair) and every d: DSteps {
-    if d > pair.d { not is_safe(design, rpm, Pair { d, q: 0 }) }
+  pair.q == 0 and spec_is_safe(design, rpm, pair) and every d: DSteps {
+    if d > pair.d { not spec_is_safe(design, rpm, Pair { d, q: 0 }) }
   }
 }
 
@@ -198,7 +198,7 @@ fn coolest_coasting(design: Design, rpm: Rpm) -> Pair {
 
   for depth in 0..=max_current_steps {
     pair = Pair { d: -depth, q: 0 }
-    if braking_limits.permits_without_cap(design, rpm, pair) { return pair }
+    if braking_limits.is_safe(design, rpm, pair) { return pair }
   }
 
   panic("no pair coasts at this speed")

@@ -20,7 +20,7 @@ pub spec fn keeps_four_limits(design: Design, rpm: Int, pair: Pair) -> Bool {
 }
 
 // It makes no forward torque, and keeps the limits at this speed and every slower one.
-pub spec fn is_safe(design: Design, rpm: Int, pair: Pair) -> Bool {
+pub spec fn spec_is_safe(design: Design, rpm: Int, pair: Pair) -> Bool {
   opaque
   pair.d <= 0
     and limits.spec_torque(design, pair) >= 0
@@ -29,19 +29,19 @@ pub spec fn is_safe(design: Design, rpm: Int, pair: Pair) -> Bool {
 
 pub spec fn is_permitted(design: Design, rpm: Int, pair: Pair) -> Bool {
   opaque
-  is_safe(design, rpm, pair) and is_within_cap(design, pair)
+  spec_is_safe(design, rpm, pair) and is_within_cap(design, pair)
 }
 
 pub fn permits(design: Design, rpm: Rpm, pair: Pair) -> Bool {
   claim result == is_permitted(design, rpm, pair)
 
-  permits_without_cap(design, rpm, pair) and not overheats(design, pair)
+  is_safe(design, rpm, pair) and not overheats(design, pair)
 }
 
 // As the speed rises, the power that's drawn only falls, and the voltage falls and then rises. So
 // the speeds in between need no test.
-pub fn permits_without_cap(design: Design, rpm: Rpm, pair: Pair) -> Bool {
-  claim result == is_safe(design, rpm, pair)
+pub fn is_safe(design: Design, rpm: Rpm, pair: Pair) -> Bool {
+  claim result == spec_is_safe(design, rpm, pair)
 
   proof ends_decide(design, rpm, pair)
   pair.d <= 0

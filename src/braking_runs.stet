@@ -91,8 +91,8 @@ fn measure_line(design: Design, rpm: Rpm, d: DSteps, last: Line) -> Line {
 
   prove every pair: Pair {
     if is_useful(design, rpm, pair) {
-      is_within(design, 0, pair.d, pair.q)
-        and is_within(design, rpm, pair.d, pair.q)
+      spec_keeps_three_limits(design, 0, pair.d, pair.q)
+        and spec_keeps_three_limits(design, rpm, pair.d, pair.q)
         and (pair.q == 0 or limits.torque_flux(design, pair.d) > 0)
         and not overcharges(design, rpm, pair)
         and is_within_cap(design, pair)
@@ -109,8 +109,7 @@ fn measure_line(design: Design, rpm: Rpm, d: DSteps, last: Line) -> Line {
   }
 }
 
-// This is `keeps_three_limits`, for the proofs.
-spec fn is_within(design: Design, rpm: Int, d: DSteps, q: Int) -> Bool {
+spec fn spec_keeps_three_limits(design: Design, rpm: Int, d: DSteps, q: Int) -> Bool {
   opaque
   limits.are_within_limits(design, rpm, d, -q)
 }
@@ -118,9 +117,9 @@ spec fn is_within(design: Design, rpm: Int, d: DSteps, q: Int) -> Bool {
 // The most q that's of use, within the cap and within the limits at rest, or none if even the d
 // current is too much.
 fn top_at_rest(design: Design, d: DSteps, guess: Int) -> QSteps? {
-  claim if result is some(top) { is_within(design, 0, d, top) }
+  claim if result is some(top) { spec_keeps_three_limits(design, 0, d, top) }
   claim every q: QSteps {
-    if is_within(design, 0, d, q)
+    if spec_keeps_three_limits(design, 0, d, q)
         and is_within_cap(design, Pair { d, q })
         and (q == 0 or limits.torque_flux(design, d) > 0) {
       result is some(top) and q <= top
@@ -135,7 +134,9 @@ fn top_at_rest(design: Design, d: DSteps, guess: Int) -> QSteps? {
   })
 
   prove every q in 0..=most {
-    if is_within(design, 0, d, q) and is_within_cap(design, Pair { d, q }) { q <= (found else -1) }
+    if spec_keeps_three_limits(design, 0, d, q) and is_within_cap(design, Pair { d, q }) {
+      q <= (found else -1)
+    }
   } by {
     if q > (found else -1) {
       less_is_easier_at_rest(design, d, (found else -1) + 1, q)
@@ -147,18 +148,19 @@ fn top_at_rest(design: Design, d: DSteps, guess: Int) -> QSteps? {
 }
 
 fn span_within_limits(design: Design, rpm: Rpm, d: DSteps, top: QSteps, guess: Span) -> Span {
-  proved require is_within(design, 0, d, top), top == 0 or limits.torque_flux(design, d) > 0
-  claim every q in 0..=top { result.has(q) == is_within(design, rpm, d, q) }
+  proved require spec_keeps_three_limits(design, 0, d, top),
+    top == 0 or limits.torque_flux(design, d) > 0
+  claim every q in 0..=top { result.has(q) == spec_keeps_three_limits(design, rpm, d, q) }
 
   center = lowest_voltage_q(design, rpm, d, top)
   prove every from in 0..=top {
     every q in 0..=top {
-      if is_within(design, rpm, d, from) and is_between(from, q, center) {
-        is_within(design, rpm, d, q)
+      if spec_keeps_three_limits(design, rpm, d, from) and is_between(from, q, center) {
+        spec_keeps_three_limits(design, rpm, d, q)
       }
     }
   } by {
-    if from != q and is_within(design, rpm, d, from) and is_between(from, q, center) {
+    if from != q and spec_keeps_three_limits(design, rpm, d, from) and is_between(from, q, center) {
       less_is_easier_at_rest(design, d, q, top)
       lower_voltage_is_safe(design, rpm, d, from, q)
     }

@@ -294,7 +294,7 @@ pub proof fn braking_never_overheats(table: Table, index: Int, column: Int, cap:
   spec entry = table.braking_entry(index, column)
   claim if spec_heat(design, entry.pair) > limits.spec_watts(cap) {
     entry.is_unreachable and entry.pair.q == 0 and every d: DSteps {
-      if braking_limits.is_safe(design, rpm, Pair { d, q: 0 }) {
+      if braking_limits.spec_is_safe(design, rpm, Pair { d, q: 0 }) {
         spec_heat(design, Pair { d, q: 0 }) >= spec_heat(design, entry.pair)
       }
     }

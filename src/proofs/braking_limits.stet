@@ -63,14 +63,14 @@ proof fn speed_between_is_safe(design: Design, rpm: Int, slower: Int, pair: Pair
 
 pub proof fn ends_decide(design: Design, rpm: Int, pair: Pair) {
   require rpm >= 0
-  claim is_safe(design, rpm, pair)
+  claim spec_is_safe(design, rpm, pair)
     == (pair.d <= 0
       and limits.spec_torque(design, pair) >= 0
       and limits.are_within_limits(design, 0, pair.d, -pair.q)
       and keeps_four_limits(design, rpm, pair))
 
   limits.demand_orders_torque(design, Pair { d: 0, q: 0 }, pair)
-  if is_safe(design, rpm, pair) {
+  if spec_is_safe(design, rpm, pair) {
     prove keeps_four_limits(design, 0, pair) and keeps_four_limits(design, rpm, pair)
   } else if limits.demand_met(design, pair) >= 0
       and limits.are_within_limits(design, 0, pair.d, -pair.q)

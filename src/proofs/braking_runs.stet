@@ -15,8 +15,8 @@ proof fn voltage_is_a_parabola(design: Design, rpm: Int, pair: Pair, bend: Int, 
 }
 
 proof fn less_is_easier_at_rest(design: Design, d: DSteps, q: QSteps, more: QSteps) {
-  require q <= more, is_within(design, 0, d, more)
-  claim is_within(design, 0, d, q)
+  require q <= more, spec_keeps_three_limits(design, 0, d, more)
+  claim spec_keeps_three_limits(design, 0, d, q)
 
   step = design.axes.step_amps.units
   resistance = limits.spec_resistance(design)
@@ -30,11 +30,11 @@ proof fn less_is_easier_at_rest(design: Design, d: DSteps, q: QSteps, more: QSte
 // A pair that's within the limits at rest can only break the voltage's at speed.
 proof fn lower_voltage_is_safe(design: Design, rpm: Rpm, d: DSteps, from: QSteps, q: QSteps) {
   require limits.torque_flux(design, d) > 0,
-    is_within(design, 0, d, q),
-    is_within(design, rpm, d, from)
+    spec_keeps_three_limits(design, 0, d, q),
+    spec_keeps_three_limits(design, rpm, d, from)
   require squared_voltage(design, rpm, Pair { d, q })
     <= squared_voltage(design, rpm, Pair { d, q: from })
-  claim is_within(design, rpm, d, q)
+  claim spec_keeps_three_limits(design, rpm, d, q)
 
   braking_limits.slower_draws_more(design, rpm, 0, Pair { d, q })
 }
