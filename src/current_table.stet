@@ -1,5 +1,7 @@
 // The table of currents. The search proposes its entries, and each is checked in exact integers
 // before a Table can hold it.
+part proofs/drive_entries, proofs/braking_entries
+
 import parallel
 import ./band { Row }
 import ./braking
@@ -171,143 +173,4 @@ fn propose_rows(currents: Grid, demands: [Demand], first: Size) -> List<Row> {
 
   if regions.is_empty() { return [] }
   band.most_efficient(regions, demands)
-}
-
-// No entry exceeds a limit at its row's speed, or at any slower one.
-pub proof fn is_safe_up_to_its_speed(table: Table, index: Int, request: Int, rpm: Int) {
-  require 0 <= index < table.rows.size, 0 <= request < table.design.axes.request_count()
-  require 0 <= rpm <= index * table.design.axes.step_rpm
-  claim limits.is_within_limits(table.design, rpm, table.entry(index, request).pair)
-
-  row_rpm = index * table.design.axes.step_rpm
-  limits.slower_is_safe(table.design, row_rpm, rpm, table.entry(index, request).pair)
-}
-
-// A request is marked just when no permitted pair gives it, and then gets the most torque that any
-// does. So the rider is never refused torque that the motor could give.
-pub proof fn marks_only_what_is_out_of_reach(table: Table, index: Int, request: Int) {
-  require 0 <= index < table.rows.size, 0 <= request < table.design.axes.request_count()
-
-  spec design = table.design
-  spec rpm = index * design.axes.step_rpm
-  spec entry = table.entry(index, request)
-  claim entry.is_unreachable
-    == not limits.can_make(design, rpm, limits.spec_requested_torque(design, request))
-  claim if entry.is_unreachable {
-    not limits.can_make(design, rpm, limits.spec_torque(design, entry.pair) + 1)
-  }
-
-  prove peaks.is_strongest(design, rpm, table.rows[index].strongest.unpacked())
-}
-
-proof fn faster_rows_stay_marked(table: Table, slow: Int, fast: Int, request: Int) {
-  require 0 <= slow <= fast < table.rows.size, 0 <= request < table.design.axes.request_count()
-  claim if table.entry(slow, request).is_unreachable { table.entry(fast, request).is_unreachable }
-
-  step_rpm = table.design.axes.step_rpm
-  wanted = limits.spec_requested_torque(table.design, request)
-
-  // A mark says that the motor can't make the torque, and more speed never helps it to.
-  marks_only_what_is_out_of_reach(table, slow, request)
-  marks_only_what_is_out_of_reach(table, fast, request)
-  limits.less_is_easier(table.design, fast * step_rpm, wanted, slow * step_rpm, wanted)
-}
-
-// At any speed that the table leaves out, every pair brakes or breaks a limit.
-pub proof fn leaves_out_no_usable_speed(table: Table, index: Int) {
-  require table.rows.size <= index < table.design.axes.speed_count()
-  claim not limits.can_make(table.design, index * table.design.axes.step_rpm, 0)
-
-  step_rpm = table.design.axes.step_rpm
-  limits.less_is_easier(table.design, index * step_rpm, 0, table.rows.size * step_rpm, 0)
-}
-
-// A closed throttle never drives or brakes the scooter.
-pub proof fn closed_throttle_coasts(table: Table, index: Int) {
-  require 0 <= index < table.rows.size
-  claim limits.spec_torque(table.design, table.entry(index, 0).pair) == 0
-
-  rpm = index * table.design.axes.step_rpm
-  no_request_makes_no_torque(table.design, rpm, entry_of(table.rows[index], 0))
-}
-
-// Torque is in proportion to q, so if one step less would brake, this pair would too.
-proof fn no_request_makes_no_torque(design: Design, rpm: Int, entry: Entry) {
-  require is_sound(design, rpm, 0, entry)
-  claim limits.spec_torque(design, entry.pair) == 0
-
-  pair = entry.pair
-  per_step = limits.spec_torque(design, Pair { d: pair.d, q: 1 })
-  prove limits.spec_torque(design, pair) == per_step * pair.q
-}
-
-// No braking entry breaks any of the four limits at its row's speed, or at any slower one.
-pub proof fn braking_is_safe_up_to_its_speed(table: Table, index: Int, column: Int, rpm: Int) {
-  require 0 <= index < table.rows.size, 0 <= column < table.design.braking_count()
-  require 0 <= rpm <= index * table.design.axes.step_rpm
-  claim braking_limits.keeps_four_limits(table.design, rpm, table.braking_entry(index, column).pair)
-
-  prove braking.is_sound_row(
-    table.design,
-    index * table.design.axes.step_rpm,
-    table.braking_rows[index],
-  )
-}
-
-// A braking entry never drives, and is never a whole step of q harder than its request.
-pub proof fn braking_never_lurches(table: Table, index: Int, column: Int) {
-  require 0 <= index < table.rows.size, 0 <= column < table.design.braking_count()
-
-  spec design = table.design
-  spec pair = table.braking_entry(index, column).pair
-  spec one_step = limits.spec_torque(design, Pair { d: pair.d, q: 1 })
-  spec wanted = limits.spec_requested_torque(design, column + 1)
-  claim pair.d <= 0 and limits.spec_torque(design, pair) >= 0
-  claim limits.spec_torque(design, pair) < wanted + max(one_step, 0)
-
-  prove braking.is_sound_row(design, index * design.axes.step_rpm, table.braking_rows[index])
-}
-
-// A braking request is marked just when the scooter is at rest, or no permitted pair meets it.
-pub proof fn marks_only_braking_that_cannot_be_met(table: Table, index: Int, column: Int) {
-  require 0 <= index < table.rows.size, 0 <= column < table.design.braking_count()
-
-  spec design = table.design
-  spec rpm = index * design.axes.step_rpm
-  spec wanted = limits.spec_requested_torque(design, column + 1)
-  claim table.braking_entry(index, column).is_unreachable
-    == (rpm == 0 or every pair: Pair {
-      not (braking_limits.is_permitted(design, rpm, pair) and braking.meets(design, pair, wanted))
-    })
-
-  prove braking.is_sound_row(design, rpm, table.braking_rows[index])
-}
-
-// No entry brakes with more heat than the cap, so a cap of 0 marks every request. An entry is only
-// hotter if it coasts, and every safe way to coast is at least as hot.
-pub proof fn braking_never_overheats(table: Table, index: Int, column: Int, cap: Watts) {
-  require 0 <= index < table.rows.size, 0 <= column < table.design.braking_count()
-  require table.design.braking is some(section) and section.max_winding_watts == cap
-
-  spec design = table.design
-  spec rpm = index * design.axes.step_rpm
-  spec entry = table.braking_entry(index, column)
-  claim if spec_heat(design, entry.pair) > limits.spec_watts(cap) {
-    entry.is_unreachable and entry.pair.q == 0 and every d: DSteps {
-      if braking_limits.spec_is_safe(design, rpm, Pair { d, q: 0 }) {
-        spec_heat(design, Pair { d, q: 0 }) >= spec_heat(design, entry.pair)
-      }
-    }
-  }
-
-  claim if cap.units == 0 { entry.is_unreachable and entry.pair.q == 0 }
-
-  prove braking.is_sound_row(design, rpm, table.braking_rows[index])
-  prove every d: DSteps {
-    if d <= entry.pair.d and entry.pair.q == 0 {
-      spec_heat(design, Pair { d, q: 0 }) >= spec_heat(design, entry.pair)
-    }
-  } by {
-    heat.more_d_is_hotter(design, entry.pair.d, d)
-  }
 }
