@@ -6,8 +6,8 @@ import cpu/simd512
 import ./band { Best, Targets }
 import ./braking_limits { is_permitted, spec_is_safe }
 import ./braking_runs { Run }
-import ./current_table { Entry }
 import ./design { Design, Rpm, max_current_steps }
+import ./entry { Entry }
 import ./estimates { Estimator }
 import ./grid
 import ./guesses { lanes }

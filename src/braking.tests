@@ -1,6 +1,7 @@
 import random
 import sim
 import tasks
+import ./current_table
 import ./design { Axes, Braking, Motor }
 import ./every_line
 import ./grid { Grid }

@@ -1,6 +1,7 @@
 // Tables for the tests.
-import ./current_table { Entry }
+import ./current_table
 import ./design { Design }
+import ./entry { Entry }
 import ./grid { Grid }
 
 // Returns every entry of a design's table, a row at a time.

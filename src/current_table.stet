@@ -7,12 +7,11 @@ import ./band { Row }
 import ./braking
 import ./braking_limits
 import ./design { Design, Rpm, Watts }
+import ./entry { Entry }
 import ./grid { Grid, Region }
 import ./heat { spec_heat }
 import ./limits { DSteps, Demand, Pair }
 import ./peaks
-
-pub data Entry { pair: Pair, is_unreachable: Bool }
 
 // Every request beyond those that a row reaches gets its strongest pair.
 pub inline fn entry_of(row: Row, request: Size) -> Entry {

@@ -1,6 +1,7 @@
 // The two large reports, written a number at a time by the language's own formatting.
-import ./current_table { Entry, Table }
+import ./current_table { Table }
 import ./design { Axes, Design, Quantity, Rpm }
+import ./entry { Entry }
 import ./estimates
 import ./limits { Pair }
 

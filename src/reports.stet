@@ -1,8 +1,9 @@
 // The CSV files, which are for the engineer. Nothing here affects the table.
 import cpu/simd512
 import ./band { Row }
-import ./current_table { Entry, Table }
+import ./current_table { Table }
 import ./design { Axes, Quantity }
+import ./entry { Entry }
 import ./limits { PackedPair }
 import ./performance { Meter }
 import ./words { Word, Words, lanes }

@@ -1,5 +1,6 @@
 // table.bin, the file that the controller reads. README.md gives its layout.
-import ./current_table { Entry, Table }
+import ./current_table { Table }
+import ./entry { Entry }
 
 const header_size = 16
 const entry_size = 4
