@@ -96,26 +96,6 @@ fn end_passes_check(currents: Grid, row_count: Size) -> Bool {
     or (row_count < axes.speed_count() and currents.idle_line(row_count * axes.step_rpm) is none)
 }
 
-fn Table.checked(currents: Grid, take rows: List<Row>) -> Table {
-  require 1 <= rows.size <= 256
-  claim result.design == currents.design
-
-  if not end_passes_check(currents, rows.size) { panic("the search ended at the wrong speed") }
-  design = currents.design
-  passes = parallel.filled_by(
-    rows.size,
-    index => row_passes_check(design, index * design.axes.step_rpm, rows[index]),
-  )
-
-  if passes.has(false) { panic("the search proposed an unsound entry") }
-  Table { design, braking_rows: build_braking_rows(design, rows.size), rows }
-}
-
-fn build_braking_rows(design: Design, row_count: Size) -> List<List<Entry>> {
-  if design.braking is none { return List.filled(row_count, []) }
-  parallel.filled_by(row_count, index => braking.build_row(design, index * design.axes.step_rpm))
-}
-
 pub fn Table.entry(self, index: Size, request: Size) -> Entry { entry_of(@rows[index], request) }
 
 // The first column is for one step of braking, and an entry's q is the size of a negative current.
@@ -124,7 +104,7 @@ pub fn Table.braking_entry(self, index: Size, column: Size) -> Entry {
 }
 
 // The speed of the fastest row whose drive entry for this request isn't marked, if there is one.
-pub fn Table.top_rpm(self, request: Size) -> Int? {
+pub fn Table.table_rpm(self, request: Size) -> Int? {
   require request < @design.axes.request_count()
   claim if result is some(rpm) {
     any index in 0..@rows.size { rpm == index * @design.axes.step_rpm }
@@ -150,20 +130,26 @@ pub fn Table.top_rpm(self, request: Size) -> Int? {
 pub fn build(currents: Grid) -> Table {
   claim result.design == currents.design
 
+  rows = propose_drive_rows(currents)
+  check_drive_rows(currents, rows)
   design = currents.design
-  demands = limits.requested_demands(design)
+  Table { design, braking_rows: build_braking_rows(design, rows.size), rows }
+}
+
+fn propose_drive_rows(currents: Grid) -> List<Row> {
+  demands = limits.requested_demands(currents.design)
   bands = parallel.filled_by(
-    design.axes.speed_count().ceil_div(band.max_speeds),
-    index => propose_rows(currents, demands, index * band.max_speeds),
+    currents.design.axes.speed_count().ceil_div(band.max_speeds),
+    index => propose_band(currents, demands, index * band.max_speeds),
   )
 
   var rows = List<Row>()
   for more in take bands { rows.append(more) }
-  Table.checked(currents, rows)
+  rows
 }
 
 // Returns a band's rows, up to the last speed at which any pair is permitted.
-fn propose_rows(currents: Grid, demands: [Demand], first: Size) -> List<Row> {
+fn propose_band(currents: Grid, demands: [Demand], first: Size) -> List<Row> {
   axes = currents.design.axes
   var regions = List<Region>()
   for index in first..min(first + band.max_speeds, axes.speed_count()) {
@@ -172,4 +158,28 @@ fn propose_rows(currents: Grid, demands: [Demand], first: Size) -> List<Row> {
 
   if regions.is_empty() { return [] }
   band.most_efficient(regions, demands)
+}
+
+// Stops the program unless every row is sound, and they end at the right speed.
+fn check_drive_rows(currents: Grid, rows: [Row]) {
+  require 1 <= rows.size <= 256
+  claim is_right_end(currents.design, rows.size)
+  claim every index, row in rows {
+    is_sound_row(currents.design, index * currents.design.axes.step_rpm, row)
+  }
+
+  if not end_passes_check(currents, rows.size) { panic("the search ended at the wrong speed") }
+  design = currents.design
+  passes = parallel.filled_by(
+    rows.size,
+    index => row_passes_check(design, index * design.axes.step_rpm, rows[index]),
+  )
+
+  if passes.has(false) { panic("the search proposed an unsound entry") }
+}
+
+// Braking checks each of its entries as it builds the row.
+fn build_braking_rows(design: Design, row_count: Size) -> List<List<Entry>> {
+  if design.braking is none { return List.filled(row_count, []) }
+  parallel.filled_by(row_count, index => braking.build_row(design, index * design.axes.step_rpm))
 }

@@ -224,7 +224,7 @@ pub fn top_speeds(table: Table, curve: [Int?]) -> Text {
   var csv = "torque_nm,top_rpm,capped_by_max_rpm,table_rpm\n"
   for request, top in curve {
     csv.add("{request_label(axes, request)},{speed_cell(top)},{Int(top == axes.max_rpm)},")
-    csv.add("{speed_cell(table.top_rpm(request))}\n")
+    csv.add("{speed_cell(table.table_rpm(request))}\n")
   }
 
   csv
