@@ -2,9 +2,10 @@
 // grid.stet says why a search can stop where it does.
 import ./design
 import ./estimates { Estimator, Weights, larger, smaller, surely_beyond, surely_within }
-import ./grid { Region, Target }
-import ./guesses { Lanes, lanes }
+import ./grid { Region }
+import ./guesses
 import ./limits { Demand, PackedPair }
+import ./search { Best, Lanes, Target, Targets, lanes }
 
 pub const max_speeds = lanes
 
@@ -70,48 +71,6 @@ inline fn Band.estimator(self, lane: Int) -> Estimator {
     power_per_demand: @power_per_demand[lane],
     loss: Weights { current: @common.loss.current, flux: @loss_per_flux[lane] },
   }
-}
-
-// Each lane's demand.
-pub data Targets { rough: Lanes, high: [F64; lanes], low: [F64; lanes] }
-
-pub inline fn Targets.new(demands: [Demand; lanes]) -> Targets {
-  var targets = Targets { rough: [0.0; lanes], high: [0.0; lanes], low: [0.0; lanes] }
-  for lane in 0..lanes {
-    target = Target(demands[lane])
-    targets.rough[lane] = target.rough
-    targets.high[lane] = target.high
-    targets.low[lane] = target.low
-  }
-
-  targets
-}
-
-pub inline fn Targets.at(self, lane: Int) -> Target {
-  Target { rough: @rough[lane], high: @high[lane], low: @low[lane] }
-}
-
-// Each lane's best pair so far.
-pub data Best { loss: Lanes, d: Lanes, q: Lanes }
-
-pub inline fn Best.new() -> Best {
-  Best { loss: [F32.infinity(); lanes], d: [0.0; lanes], q: [0.0; lanes] }
-}
-
-// The first line wins a tie, in the order 0, -1, -2 and so on, and then 1, 2 and so on.
-inline fn rank(d: F32) -> F32 {
-  if d > 0.0 { d + 65_536.0 } else { -d }
-}
-
-pub inline fn Best.offer(edit self, lane: Int, loss: F32, d: F32, q: F32) {
-  is_better = (loss < @loss[lane]) | ((loss == @loss[lane]) & (rank(d) < rank(@d[lane])))
-  @loss[lane] = if is_better { loss } else { @loss[lane] }
-  @d[lane] = if is_better { d } else { @d[lane] }
-  @q[lane] = if is_better { q } else { @q[lane] }
-}
-
-pub inline fn Best.pair(self, lane: Int) -> PackedPair {
-  PackedPair { d: i16(grid.whole(@d[lane])), q: i16(grid.whole(@q[lane])) }
 }
 
 // At one speed, the best pair for each demand that can be met, and the best for the peak.
@@ -220,7 +179,7 @@ simd fn Band.scan(self, target: Target, starts: Lanes, wanted: Mask, edit best: 
 
   var loads: Lanes = [0.0; lanes]
   for lane in 0..lanes {
-    winner = grid.candidate(@estimator(lane), target, found.d[lane])
+    winner = search.candidate(@estimator(lane), target, found.d[lane])
     (found.q[lane], loads[lane]) = (winner.q, winner.load)
   }
 
@@ -242,7 +201,7 @@ inline fn Band.scan_block(self, target: Target, block: F32, edit best: Best) {
   var lines: Lanes = [0.0; lanes], copper = copy lines, fluxes = copy lines
   for k in 0..lanes {
     lines[k] = first + step * F32(i32(k))
-    squares = @common.squares(lines[k], grid.lowest_q(@common.fluxes, target, lines[k]))
+    squares = @common.squares(lines[k], search.lowest_q(@common.fluxes, target, lines[k]))
     (copper[k], fluxes[k]) = (@common.loss.current * squares.current, squares.flux)
   }
 
@@ -259,7 +218,7 @@ inline fn Band.scan_block(self, target: Target, block: F32, edit best: Best) {
 }
 
 inline fn Band.hopeless(self, target: Target, d: F32, best: Best) -> Mask {
-  mask_where(lane => grid.is_hopeless(@estimator(lane), target.rough, d, best.loss[lane]))
+  mask_where(lane => search.is_hopeless(@estimator(lane), target.rough, d, best.loss[lane]))
 }
 
 // Searches a line at a time from each wanted lane's start. It first goes toward the peak's line, so
@@ -283,7 +242,7 @@ simd fn Band.walk(
     while searching != 0 {
       var qs: Lanes = [0.0; lanes], loads = copy qs, losses = copy qs
       for lane in 0..lanes {
-        found = grid.candidate(@estimator(lane), targets.at(lane), lines[lane])
+        found = search.candidate(@estimator(lane), targets.at(lane), lines[lane])
         (qs[lane], loads[lane], losses[lane]) = (found.q, found.load, found.loss)
       }
 
@@ -298,7 +257,7 @@ simd fn Band.walk(
 
       searching &= ~mask_where(
         lane => (best.loss[lane] < F32.infinity())
-          & grid.is_hopeless(@estimator(lane), targets.rough[lane], lines[lane], best.loss[lane])
+          & search.is_hopeless(@estimator(lane), targets.rough[lane], lines[lane], best.loss[lane])
       )
       for lane in 0..lanes { lines[lane] += steps[lane] }
     }
@@ -316,7 +275,7 @@ fn refused(regions: [Region], lines: Lanes, qs: Lanes, doubtful: Mask) -> Mask {
   while left != 0 {
     lane = left.trailing_zeros()
     left &= left - 1
-    if not regions[lane].permits(grid.whole(lines[lane]), grid.whole(qs[lane])) {
+    if not regions[lane].permits(search.whole(lines[lane]), search.whole(qs[lane])) {
       mask |= u32(1) << lane
     }
   }

@@ -3,15 +3,13 @@
 part proofs/braking
 
 import cpu/simd512
-import ./band { Best, Targets }
 import ./braking_limits { is_permitted, spec_is_safe }
 import ./braking_runs { Run }
 import ./design { Design, Rpm, max_current_steps }
 import ./entry { Entry }
 import ./estimates { Estimator }
-import ./grid
-import ./guesses { lanes }
 import ./limits { DSteps, Demand, Pair, spec_torque }
+import ./search { Best, Targets, lanes }
 
 // It brakes at least this hard, and wouldn't with one step less of q.
 pub spec fn meets(design: Design, pair: Pair, wanted: Int) -> Bool {
@@ -135,7 +133,7 @@ simd fn most_efficient(estimator: Estimator, runs: [Run], demands: [Demand]) -> 
     for run in runs {
       (d, low, high) = (F32(run.d), F32(run.low), F32(run.high))
       for lane in 0..lanes {
-        found = grid.candidate(estimator, targets.at(lane), d)
+        found = search.candidate(estimator, targets.at(lane), d)
         is_in_run = (low <= found.q) & (found.q <= high)
         best.offer(lane, if is_in_run { found.loss } else { F32.infinity() }, d, found.q)
       }

@@ -12,9 +12,10 @@ import cpu/simd512
 import ./bisect
 import ./coasting
 import ./design { Design, Rpm }
-import ./estimates { Estimator, Fluxes, larger, smaller, surely_beyond, surely_within }
-import ./guesses { Lanes, lanes }
+import ./estimates { Estimator, surely_beyond }
+import ./guesses
 import ./limits { DSteps, Demand, Pair }
+import ./search { Lanes, Target, candidate, is_hopeless, lanes, whole }
 
 pub type Grid { pub readonly design: Design, reach: DSteps }
   claim coasting.is_reach(@design, @reach)
@@ -75,47 +76,6 @@ pub fn Region.permits(self, d: Int, q: Int) -> Bool {
     and limits.permits(@design, @rpm, Pair { d: line, q: steps })
 }
 
-// A demand as floats. It may have more bits than an F64, so it's exactly `high + low`.
-pub data Target { rough: F32, high: F64, low: F64 }
-
-pub inline fn Target.new(demand: Demand) -> Target {
-  Target { rough: F32(demand), high: F64(demand & ~1023), low: F64(demand & 1023) }
-}
-
-// These stand in for a line that makes no torque, and for a q that's far over the current limit.
-const no_flux: F32 = 1e-10
-const out_of_reach: F32 = 65_536.0
-
-inline fn positive_flux(fluxes: Fluxes, d: F32) -> F32 {
-  larger(F32(fluxes.torque_flux(F64(d))), no_flux)
-}
-
-// The lowest q on a line that meets a demand, exactly.
-pub inline fn lowest_q(fluxes: Fluxes, target: Target, d: F32) -> F32 {
-  nearest = smaller(target.rough / positive_flux(fluxes, d), out_of_reach).round_half_even()
-
-  // A fused multiply-add doesn't round the product, so this test is exact.
-  falls_short = F64(nearest).mul_add(fluxes.torque_flux(F64(d)), -target.high) < target.low
-  if falls_short { nearest + 1.0 } else { nearest }
-}
-
-// The lowest pair on a line that meets a demand. Its load and its loss are estimates.
-pub data Candidate { q: F32, load: F32, loss: F32 }
-
-pub inline fn candidate(estimator: Estimator, target: Target, d: F32) -> Candidate {
-  q = lowest_q(estimator.fluxes, target, d)
-  squares = estimator.squares(d, q)
-  met = positive_flux(estimator.fluxes, d) * q
-  Candidate { q, load: estimator.load(squares, met), loss: estimator.loss.sum(squares) }
-}
-
-pub inline fn is_hopeless(estimator: Estimator, demand: F32, d: F32, best_loss: F32) -> Bool {
-  flux = positive_flux(estimator.fluxes, d)
-  squares = estimator.squares(d, smaller(demand / flux, out_of_reach))
-  (estimator.load(squares, demand) > surely_beyond)
-    | (estimator.loss.sum(squares) > best_loss * surely_beyond)
-}
-
 // Raises the peak to the most that this line meets, given a q that would beat it.
 fn Region.try_line(edit self, d: Int, q: Int) {
   if not @permits(d, q) { return }
@@ -165,5 +125,3 @@ simd fn Region.find_peak(edit self, guess: DSteps) {
     }
   }
 }
-
-pub inline fn whole(steps: F32) -> Int { steps.to_int() else panic("a current is a finite number") }

@@ -1,9 +1,7 @@
 // Where each search of the grid starts. These treat the currents as real numbers, and needn't be
 // right: a poor guess makes a search longer, but can't change its answer.
 import ./estimates { Estimator, Weights, larger, smaller }
-
-pub const lanes = 16
-pub type Lanes = [F32; lanes]
+import ./search { Lanes, lanes }
 
 // Returns the d current, from `low` to `high`, that permits the most torque.
 pub simd fn strongest(estimator: Estimator, low: F32, high: F32) -> F32 {
