@@ -63,6 +63,9 @@ pub spec fn is_sound_row(design: Design, rpm: Int, row: [Entry]) -> Bool {
   }
 }
 
+// A request is a number of steps of torque, and a row has no column for none.
+fn request_in(column: Size) -> Size { column + 1 }
+
 // Some pair has to be safe at this speed with no q current, as one is in any row of a table.
 pub fn build_row(design: Design, rpm: Rpm) -> List<Entry> {
   claim is_sound_row(design, rpm, result)
@@ -73,30 +76,34 @@ pub fn build_row(design: Design, rpm: Rpm) -> List<Entry> {
 
   runs = braking_runs.find(design, rpm)
   estimator = Estimator(design, rpm)
-  demands = List.filled_by(count, column => limits.requested_demand(design, column + 1))
+  demands = List.filled_by(count, column => limits.requested_demand(design, request_in(column)))
   proposals = most_efficient(estimator, runs, demands)
+
+  // The hardest request is settled first, since its fallback may serve the next one too.
   for column in reverse 0..count {
     invariant every done in column..count {
-      is_sound(design, rpm, limits.spec_requested_torque(design, done + 1), row[done])
+      is_sound(design, rpm, limits.spec_requested_torque(design, request_in(done)), row[done])
     }
 
+    request = request_in(column)
+    harder_column = column + 1
     row[column] = if proposals[column] is some(pair) {
-      if not passes_check(design, rpm, pair, column + 1) {
+      if not passes_check(design, rpm, pair, request) {
         panic("the search proposed an unsound pair")
       }
 
       Entry { pair, is_unreachable: false }
-    } else if column + 1 < count and falls_short(design, row[column + 1].pair, column + 1) {
+    } else if row.get(harder_column) is some(harder) and falls_short(design, harder.pair, request) {
       proof fallback_serves_less(
         design,
         rpm,
-        row[column + 1].pair,
-        limits.spec_requested_torque(design, column + 2),
-        limits.spec_requested_torque(design, column + 1),
+        harder.pair,
+        limits.spec_requested_torque(design, request_in(harder_column)),
+        limits.spec_requested_torque(design, request),
       )
-      row[column + 1]
+      harder
     } else {
-      Entry { pair: fallback(design, rpm, estimator, runs, column + 1), is_unreachable: true }
+      Entry { pair: fallback(design, rpm, estimator, runs, request), is_unreachable: true }
     }
   }
 
