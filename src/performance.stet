@@ -26,14 +26,21 @@ pub fn Meter.new(design: Design, rpm: Rpm) -> Meter {
 
 pub data Performance { newton_meters: F64, battery_watts: F64, copper_watts: F64, iron_watts: F64 }
 
-// The pair mustn't brake.
-pub inline fn Meter.measure(self, d_steps: i16, q_steps: i16) -> Performance {
-  (d, q) = (F64(i32(d_steps)), F64(i32(q_steps)))
+pub inline fn Meter.measure_driving(self, d_steps: i16, q_steps: i16) -> Performance {
+  @measure(F64(i32(d_steps)), F64(i32(q_steps)), 1.0)
+}
 
-  // Both factors are exact, so this is the exact torque, rounded once. Only a zero could have a
-  // sign.
+// A braking pair's q current is negative, and the Pair holds its size.
+pub fn Meter.measure_braking(self, pair: Pair) -> Performance {
+  @measure(F64(pair.d), F64(pair.q), -1.0)
+}
+
+// The direction is the torque's sign. The losses are the same either way.
+inline fn Meter.measure(self, d: F64, q: F64, direction: F64) -> Performance {
+  // Both factors are exact, so this is the exact torque's size, rounded once. For an entry, only a
+  // zero could have a sign.
   torque = (@torque_per_demand * q * @fluxes.torque_flux(d)).abs()
-  newton_meters = torque / F64(limits.millinewton_meter) / 1e3
+  newton_meters = direction * (torque / F64(limits.millinewton_meter) / 1e3)
   copper_watts = @copper_rate * (d * d + q * q)
   d_flux = @fluxes.d_webers(d)
   q_flux = @q_flux_per_step * q
@@ -50,16 +57,6 @@ pub inline fn Performance.efficiency_percent(self) -> F64 {
   shaft_watts = @battery_watts - @copper_watts - @iron_watts
   percent = 100.0 * shaft_watts / @battery_watts
   if shaft_watts > 0.0 { percent } else { 0.0 }
-}
-
-// A braking pair's q current is negative, and this is its size. Its losses are the same either way.
-pub fn Meter.measure_braking(self, pair: Pair) -> Performance {
-  forward = @measure(i16(pair.d), i16(pair.q))
-  Performance {
-    ..forward,
-    newton_meters: -forward.newton_meters,
-    battery_watts: forward.copper_watts - forward.newton_meters * @radians_per_second,
-  }
 }
 
 // The share of the shaft's power that reaches the battery. It's 0 if none does.

@@ -50,7 +50,7 @@ pub fn entries<E>(table: Table, add: fn([u8]) fails E) {
     meter = Meter(table.design, rpm)
     volts = F64(table.design.battery.min_volts)
     for column, entry in reverse table.braking_rows[index] {
-      line = "{rpm},{request_label(axes, -(column + 1))},{braking_cells(meter, volts, entry)}"
+      line = "{rpm},{request_label(axes, -(column + 1))},{cells(meter, volts, entry, :braking)}"
       size = store_bytes(line, edit piece, size)
       size = pass_on_if_full(edit piece, size, add)
     }
@@ -92,7 +92,7 @@ simd fn store_row(
     var torques = [0.0; lanes], amps = [0.0; lanes], coppers = [0.0; lanes], irons = [0.0; lanes]
     var too_long: u32 = 0
     for lane in 0..lanes {
-      done = meter.measure(pairs.d[lane], pairs.q[lane])
+      done = meter.measure_driving(pairs.d[lane], pairs.q[lane])
       (torques[lane], amps[lane]) = (done.newton_meters, done.battery_watts / volts)
       (coppers[lane], irons[lane]) = (done.copper_watts, done.iron_watts)
       total = torques[lane] + amps[lane] + coppers[lane] + irons[lane]
@@ -102,10 +102,11 @@ simd fn store_row(
     (d, q) = (Words.integers(pairs.d), Words.integers(pairs.q))
     (torque, battery) = (Words.fixed(torques, 3), Words.fixed(amps, 3))
     (copper, iron) = (Words.fixed(coppers, 3), Words.fixed(irons, 3))
-    for lane, pair in batch {
+    for lane in 0..batch.size {
       at = labels[first + lane].store(edit out, speed.store(edit out, at))
       if too_long & (u32(1) << lane) != 0 {
-        at = store_bytes(cells(meter, volts, pair, false), edit out, at)
+        entry = current_table.entry_of(row, first + lane)
+        at = store_bytes(cells(meter, volts, entry, :driving), edit out, at)
         continue
       }
 
@@ -121,7 +122,8 @@ simd fn store_row(
 
   // The marked entries differ only in their labels.
   var marked = [u8(0); max_cells_size]
-  marked_size = store_bytes(cells(meter, volts, row.strongest, true), edit marked, 0)
+  strongest = Entry { pair: row.strongest.unpacked(), is_unreachable: true }
+  marked_size = store_bytes(cells(meter, volts, strongest, :driving), edit marked, 0)
   for label in labels[row.reached.size..] {
     at = label.store(edit out, speed.store(edit out, at))
     edit line = out[at..at + max_cells_size]
@@ -132,23 +134,24 @@ simd fn store_row(
   at
 }
 
-// The part of a line that follows the request, for numbers of any size.
-fn cells(meter: Meter, volts: F64, pair: PackedPair, is_unreachable: Bool) -> Text {
-  done = meter.measure(pair.d, pair.q)
-  var text = "{pair.d},{pair.q},{Int(is_unreachable)},"
-  text.add("{done.newton_meters.to_fixed(3)},{(done.battery_watts / volts).to_fixed(3)},")
-  text.add("{done.copper_watts.to_fixed(3)},{done.iron_watts.to_fixed(3)}\n")
-  text
-}
+type Purpose = driving | braking
 
-fn braking_cells(meter: Meter, volts: F64, entry: Entry) -> Text {
-  done = meter.measure_braking(entry.pair)
-  var text = "{entry.pair.d},{-entry.pair.q},{Int(entry.is_unreachable)},"
+// The part of a line that follows the request, for numbers of any size.
+fn cells(meter: Meter, volts: F64, entry: Entry, purpose: Purpose) -> Text {
+  pair = entry.pair
+  (q, done) = match purpose {
+    :driving => (pair.q, meter.measure_driving(i16(pair.d), i16(pair.q)))
+    :braking => (-pair.q, meter.measure_braking(pair))
+  }
+
+  var text = "{pair.d},{q},{Int(entry.is_unreachable)},"
   text.add("{signed_cell(done.newton_meters)},{signed_cell(done.battery_watts / volts)},")
   text.add("{done.copper_watts.to_fixed(3)},{done.iron_watts.to_fixed(3)}\n")
   text
 }
 
+// Braking's torque and battery current may be just below zero, and a number that rounds to zero is
+// written with no sign. No other number is ever negative, so the vector loops don't need this.
 fn signed_cell(value: F64) -> Text {
   text = value.to_fixed(3)
   if text == "-0.000" { "0.000" } else { text }
@@ -208,7 +211,7 @@ simd fn store_efficiencies(
     pairs = Pairs.of(batch)
     var percents = [0.0; lanes]
     for lane in 0..lanes {
-      percents[lane] = meter.measure(pairs.d[lane], pairs.q[lane]).efficiency_percent()
+      percents[lane] = meter.measure_driving(pairs.d[lane], pairs.q[lane]).efficiency_percent()
     }
 
     texts = Words.fixed(percents, 1)

@@ -132,7 +132,7 @@ test "the reported losses and efficiency are the plain version's" (seed: u64, is
   for index, row in built.entries(design) {
     rpm = index * design.axes.step_rpm
     for entry in row {
-      reported = Meter(design, rpm).measure(i16(entry.pair.d), i16(entry.pair.q))
+      reported = Meter(design, rpm).measure_driving(i16(entry.pair.d), i16(entry.pair.q))
       point = plain.point(design, rpm, entry.pair.d, entry.pair.q)
       loss = reported.copper_watts + reported.iron_watts
       expect (loss - point.loss_watts).abs() <= plain.tolerance * point.loss_watts
