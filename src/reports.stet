@@ -12,10 +12,40 @@ import ./words { Word, Words, lanes }
 // stores a write faster if it's of whole pages.
 const piece_size = 64 * 1024
 
-// A line of table.csv is at most 14 bytes of speed and request, and then its cells. The longest of
-// those is the iron loss, which the design's ranges keep below 10^25 watts.
+// A line of table.csv has a speed and a request, at most "60000,-999.999,", and then its cells. The
+// longest of those is the iron loss, which the design's ranges keep below 10^25 watts.
 const max_cells_size = 96
-const max_row_size = (14 + max_cells_size) * (design.max_axis_steps + 1)
+const max_entry_line_size = 15 + max_cells_size
+
+// No cell of efficiency.csv is longer than "100.0,", but storing a Word writes eight bytes.
+const max_efficiency_cell_size = 8
+
+// Writes a report's header, and then its text for each row of the table. `store` puts that in the
+// buffer from the given place, using at most `max_row_size` bytes, and returns where it ends.
+fn write_report<E>(
+  table: Table,
+  header: Str,
+  max_row_size: Size,
+  add: fn([u8]) fails E,
+  store: fn(Size, edit [u8], Size) -> Size,
+) {
+  var buffer = List<u8>.filled(piece_size + max_row_size, 0)
+  var size = store_bytes(header, edit buffer, 0)
+  for index in 0..table.rows.size {
+    size = store(index, edit buffer, size)
+    while size >= piece_size {
+      add(buffer[..piece_size])
+      size -= piece_size
+      buffer.copy_items(piece_size, 0, size)
+    }
+  }
+
+  add(buffer[..size])
+}
+
+fn entries_per_row(table: Table) -> Size {
+  table.design.braking_count() + table.design.axes.request_count()
+}
 
 inline fn store_cell(word: Word, edit out: [u8], at: Size, separator: u8) -> Size {
   end = word.store(edit out, at)
@@ -43,31 +73,19 @@ pub fn entries<E>(table: Table, add: fn([u8]) fails E) {
   labels =
     List.filled_by(axes.request_count(), request => Word.of("{request_label(axes, request)},"))
   header = "rpm,requested_nm,d_steps,q_steps,unreachable,torque_nm,battery_a,copper_w,iron_w\n"
-  var piece = List<u8>.filled(piece_size + max_row_size, 0)
-  var size = store_bytes(header, edit piece, 0)
-  for index, row in table.rows {
+  volts = F64(table.design.battery.min_volts)
+  max_row_size = entries_per_row(table) * max_entry_line_size
+  write_report(table, header, max_row_size, add, (index, edit out, from) => {
     rpm = index * axes.step_rpm
     meter = Meter(table.design, rpm)
-    volts = F64(table.design.battery.min_volts)
+    var at = from
     for column, entry in reverse table.braking_rows[index] {
       line = "{rpm},{request_label(axes, -(column + 1))},{cells(meter, volts, entry, :braking)}"
-      size = store_bytes(line, edit piece, size)
-      size = pass_on_if_full(edit piece, size, add)
+      at = store_bytes(line, edit out, at)
     }
 
-    size = store_row(meter, volts, Word.of("{rpm},"), labels, row, edit piece, size)
-    size = pass_on_if_full(edit piece, size, add)
-  }
-
-  add(piece[..size])
-}
-
-// Returns the size of what's left, which is moved to the front.
-fn pass_on_if_full<E>(edit piece: [u8], size: Size, add: fn([u8]) fails E) -> Size {
-  if size < piece_size { return size }
-  add(piece[..piece_size])
-  piece.copy_items(piece_size, 0, size - piece_size)
-  size - piece_size
+    store_drive_lines(meter, volts, Word.of("{rpm},"), labels, table.rows[index], edit out, at)
+  })
 }
 
 fn store_bytes(bytes: [u8], edit out: [u8], at: Size) -> Size {
@@ -75,7 +93,7 @@ fn store_bytes(bytes: [u8], edit out: [u8], at: Size) -> Size {
   at + bytes.size
 }
 
-simd fn store_row(
+simd fn store_drive_lines(
   meter: Meter,
   volts: F64,
   speed: Word,
@@ -165,24 +183,21 @@ pub fn efficiency_map<E>(table: Table, add: fn([u8]) fails E) {
     header.add(",{request_label(axes, request)} Nm")
   }
 
-  var piece = List<u8>.filled(piece_size + max_row_size, 0)
-  var size = store_bytes(header + "\n", edit piece, 0)
-  for index, row in table.rows {
+  max_row_size = (1 + entries_per_row(table)) * max_efficiency_cell_size
+  write_report(table, header + "\n", max_row_size, add, (index, edit out, from) => {
     rpm = index * axes.step_rpm
-    size = Word.of("{rpm},").store(edit piece, size)
     meter = Meter(table.design, rpm)
-    size = store_bytes(braking_efficiencies(meter, table.braking_rows[index]), edit piece, size)
-    size = store_efficiencies(meter, row.reached, edit piece, size)
+    reached = table.rows[index].reached
+    var at = Word.of("{rpm},").store(edit out, from)
+    at = store_bytes(braking_efficiencies(meter, table.braking_rows[index]), edit out, at)
+    at = store_efficiencies(meter, reached, edit out, at)
 
     // Every cell has a comma after it, and the last of those becomes the end of the line.
-    end = size + axes.request_count() - row.reached.size
-    piece[size..end].fill(',')
-    piece[end - 1] = '\n'
-    size = end
-    size = pass_on_if_full(edit piece, size, add)
-  }
-
-  add(piece[..size])
+    end = at + axes.request_count() - reached.size
+    out[at..end].fill(',')
+    out[end - 1] = '\n'
+    end
+  })
 }
 
 // The hardest is first, and each cell has a comma after it.
