@@ -1,6 +1,7 @@
 import random
 import sim
 import tasks
+import ./built { marked, met }
 import ./current_table
 import ./design { Axes, Braking, Motor }
 import ./every_line
@@ -8,18 +9,13 @@ import ./grid { Grid }
 import ./plain
 import ./samples { round_braking, round_motor }
 
-fn met(d: Int, q: Int) -> Entry { Entry { pair: Pair { d, q }, is_unreachable: false } }
-fn marked(d: Int, q: Int) -> Entry { Entry { pair: Pair { d, q }, is_unreachable: true } }
-
-fn rows_of(design: Design) -> List<List<Entry>> { current_table.build(Grid(design)).braking_rows }
-
 test "at rest every request is marked, with no current" {
-  expect rows_of(round_braking)[0] == [marked(0, 0), marked(0, 0), marked(0, 0)]
+  expect built.braking_rows(round_braking)[0] == [marked(0, 0), marked(0, 0), marked(0, 0)]
 }
 
 test "a request beyond the charging limit is marked, and gets the hardest braking within it" {
   // 12 A takes 188.5 W from the shaft, so the windings have to burn 44.5. That takes 17.3 A in all.
-  expect rows_of(round_braking)[1] == [met(0, 10), marked(-13, 12), marked(-13, 12)]
+  expect built.braking_rows(round_braking)[1] == [met(0, 10), marked(-13, 12), marked(-13, 12)]
 }
 
 test "with a charging limit of 0, the windings burn it all" {
@@ -120,12 +116,12 @@ test "braking changes no drive entry" (seed: u64, is_extreme: Bool) {
 
 test "the highest cap changes nothing for a scooter's motor" (seed: u64) {
   design = samples.with_braking(samples.plausible(seed), seed)
-  expect rows_of(samples.capped(design, 10_000)) == rows_of(design)
+  expect built.braking_rows(samples.capped(design, 10_000)) == built.braking_rows(design)
 }
 
 test "every row agrees with the plain version" (seed: u64, is_extreme: Bool) {
   design = each(samples.braking_designs(samples.small(seed, is_extreme), seed))
-  rows = rows_of(design)
+  rows = built.braking_rows(design)
   for index in 1..rows.size {
     rpm = index * design.axes.step_rpm
     points = plain.braking_points(design, rpm)
@@ -156,7 +152,7 @@ test "every row agrees with the plain version" (seed: u64, is_extreme: Bool) {
 
 test "a search of every pair chooses the same on a coarse grid" (seed: u64, is_extreme: Bool) {
   design = each(samples.braking_designs(samples.small(seed, is_extreme), seed))
-  rows = rows_of(design)
+  rows = built.braking_rows(design)
   for index in 1..rows.size {
     rpm = index * design.axes.step_rpm
     for column, entry in rows[index] {

@@ -1,31 +1,28 @@
 import random
-import ./built
+import ./built { marked, met }
 import ./design { Axes, Battery, Motor, Quantity }
 import ./every_line
 import ./limits { PackedPair }
 import ./plain
 import ./samples { round, round_axes, round_motor }
 
-fn reached(d: Int, q: Int) -> Entry { Entry { pair: Pair { d, q }, is_unreachable: false } }
-fn marked(d: Int, q: Int) -> Entry { Entry { pair: Pair { d, q }, is_unreachable: true } }
-
 test "a request beyond the motor is marked, and gets the most that the motor has" {
-  rows = built.entries(round)
-  expect rows[0] == [reached(0, 0), reached(0, 10), reached(0, 20), marked(0, 20)]
-  expect rows[3] == [reached(-14, 0), marked(-17, 8), marked(-17, 8), marked(-17, 8)]
+  rows = built.drive_rows(round)
+  expect rows[0] == [met(0, 0), met(0, 10), met(0, 20), marked(0, 20)]
+  expect rows[3] == [met(-14, 0), marked(-17, 8), marked(-17, 8), marked(-17, 8)]
 }
 
 test "the table ends where even the weakest field needs too much voltage" {
-  expect built.entries(round).size == 4  // The limit is 1,975 rpm.
+  expect built.drive_rows(round).size == 4  // The limit is 1,975 rpm.
 }
 
 test "the check refuses each kind of unsound entry" {
-  expect passes_check(round, 0, 1, reached(0, 10))
-  expect not passes_check(round, 1_500, 1, reached(0, 10))  // too much voltage
-  expect not passes_check(round, 0, 3, reached(0, 30))      // too much current
-  expect not passes_check(round, 0, 1, reached(0, 9))       // short, with no mark
-  expect not passes_check(round, 0, 1, marked(0, 10))       // marked, but not short
-  expect not passes_check(round, 0, 1, reached(0, 11))      // a step too strong
+  expect passes_check(round, 0, 1, met(0, 10))
+  expect not passes_check(round, 1_500, 1, met(0, 10))  // too much voltage
+  expect not passes_check(round, 0, 3, met(0, 30))      // too much current
+  expect not passes_check(round, 0, 1, met(0, 9))       // short, with no mark
+  expect not passes_check(round, 0, 1, marked(0, 10))   // marked, but not short
+  expect not passes_check(round, 0, 1, met(0, 11))      // a step too strong
 }
 
 test "the check refuses a row that's marked too early, or is too long" {
@@ -53,7 +50,7 @@ test "the check refuses a table that ends early, or runs past max_rpm" {
 
 test "the whole table agrees with the plain version" (seed: u64, is_extreme: Bool) {
   design = samples.small(seed, is_extreme)
-  rows = built.entries(design)
+  rows = built.drive_rows(design)
   for index in 0..design.axes.speed_count() {
     rpm = index * design.axes.step_rpm
     points = plain.permitted_points(design, rpm)
@@ -133,15 +130,15 @@ test "the plain version finds nothing better in a full-size table" (seed: u64) {
 
 test "any design on any grid gives a table that passes the check" (seed: u64) {
   design = samples.extreme(seed, 32_767)
-  expect built.entries(design)[0][0] == reached(0, 0)
+  expect built.drive_rows(design)[0][0] == met(0, 0)
 }
 
 test "a row that's over the limit by less than floats can tell is left out" {
-  expect built.entries(samples.hair_over).size == 1
+  expect built.drive_rows(samples.hair_over).size == 1
 }
 
 fn expect_same_as_every_line(design: Design) {
-  rows = built.entries(design)
+  rows = built.drive_rows(design)
   for index in 0..design.axes.speed_count() {
     rpm = index * design.axes.step_rpm
     peak = every_line.peak_torque(design, rpm) else {

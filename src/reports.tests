@@ -129,7 +129,7 @@ test "the top speeds say which are only the table's own end" {
 
 test "the reported losses and efficiency are the plain version's" (seed: u64, is_extreme: Bool) {
   design = samples.small(seed, is_extreme)
-  for index, row in built.entries(design) {
+  for index, row in built.drive_rows(design) {
     rpm = index * design.axes.step_rpm
     for entry in row {
       reported = Meter(design, rpm).measure_driving(i16(entry.pair.d), i16(entry.pair.q))
@@ -151,7 +151,7 @@ test "the reported losses and efficiency are the plain version's" (seed: u64, is
 
 test "so are a braking entry's" (seed: u64, is_extreme: Bool) {
   design = each(samples.braking_designs(samples.small(seed, is_extreme), seed))
-  for index, row in current_table.build(Grid(design)).braking_rows {
+  for index, row in built.braking_rows(design) {
     rpm = index * design.axes.step_rpm
     for entry in row {
       reported = Meter(design, rpm).measure_braking(entry.pair)

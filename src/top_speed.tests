@@ -56,7 +56,7 @@ test "on a fine grid, some line makes a torque at its top speed, and none 1 rpm 
 test "the table's marks are just the entries beyond the curve" (seed: u64, is_extreme: Bool) {
   design = if is_extreme { samples.extreme(seed, 2_000) } else { samples.plausible(seed) }
   currents = Grid(design)
-  rows = built.entries(design)
+  rows = built.drive_rows(design)
   for request, top in curve(currents) {
     for index in 0..design.axes.speed_count() {
       is_reached = rows.get(index) is some(row) and not row[request].is_unreachable
