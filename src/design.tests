@@ -1,6 +1,5 @@
 import json
-
-const capped_commuter: Str = embed "../examples/commuter_capped.json"
+import ./examples { commuter_braking, commuter_capped, commuter_with_cap, source_with }
 
 // Every decimal field, with the top of its range as README.md gives it.
 table Field    | path: Str                         | most: Int {
@@ -19,13 +18,6 @@ table Field    | path: Str                         | most: Int {
   charge_amps  | "braking.max_charge_amps"         | 1_000
   brake_torque | "braking.max_newton_meters"       | 1_000
   cap          | "braking.max_winding_watts"       | 10_000
-}
-
-// The example, with this JSON as one field's value.
-fn source_with(path: Str, value: Str) -> Text {
-  var tree = json.parse(capped_commuter).tree()
-  expect tree.put_at(path.split('.').list(), json.parse(value).tree())
-  tree.json()
 }
 
 // The design that's read, or why it's refused.
@@ -96,7 +88,7 @@ test "an exponent may have any size" {
 }
 
 test "the digits are blamed whatever else is wrong further on" {
-  source = capped_commuter.replace("240", "2.4e-4")
+  source = commuter_capped.replace("240", "2.4e-4")
   (good, bad) = each(("330", "-1"), ("330", "3e-4"), ("eddy", "edy"), ("1500", "1510"))
   expect outcome(each("", "\u{feff}") + source.replace(good, bad))
     == "\"motor.d_inductance_microhenries\": {too_many_digits}"
@@ -106,7 +98,7 @@ test "the digits aren't blamed where no decimal belongs, or for bad JSON" {
   expect outcome(source_with("motor.pole_pairs", "149999e-4"))
     == `"motor.pole_pairs": can't have an exponent`
   expect outcome(source_with("battery", "1e-4")) == `"battery": must be an object`
-  expect outcome(capped_commuter.replace("240", "02.4e-4")).starts_with("must be JSON")
+  expect outcome(commuter_capped.replace("240", "02.4e-4")).starts_with("must be JSON")
 }
 
 test "every decimal in quotes is read as it is without them" (drawn: u32) {
@@ -120,4 +112,12 @@ test "every decimal in quotes is read as it is without them" (drawn: u32) {
 test "no decimal may be null" {
   field = each(Field.all)
   expect outcome(source_with(field.path, "null")) == "\"{field.path}\": is null"
+}
+
+test "a cap on heat is optional, and is read exactly" {
+  expect parse(commuter_braking).max_winding_watts() is none
+
+  (text, milliwatts) =
+    each(("0", 0), ("14.999", 14_999), ("10000", 10_000_000), ("2.75e2", 275_000), ("1e-3", 1))
+  expect parse(commuter_with_cap(text)).max_winding_watts()?.units == milliwatts
 }

@@ -3,12 +3,10 @@ import json
 import server/scenarios { CommandResult, read_file, read_file_bytes, run_command, write_file }
 import ./command/tool { refusal, with_tool }
 import ./design { Axes, Battery, Braking, Motor }
+import ./examples { commuter, commuter_braking, commuter_with_cap }
 import ./plain_reports
 import ./samples
 import ./table_file
-
-const commuter: Str = embed "../examples/commuter.json"
-const commuter_braking: Str = embed "../examples/commuter_braking.json"
 
 test "writes each file, and says where the table ends" with scenarios {
   with_tool(() => {
@@ -150,11 +148,6 @@ test "brakes on a coarse grid, where the d inductance is the larger" with scenar
       Braking: 3 speeds by 9 torques, with 10 marked unreachable
       """,
   )
-}
-
-fn commuter_with_cap(watts: Str) -> Text {
-  last_field = `"max_newton_meters": 15`
-  commuter_braking.replace(last_field, last_field + `, "max_winding_watts": ` + watts)
 }
 
 test "counts the requests that a cap on heat marks, and changes nothing of the drive"
@@ -397,82 +390,6 @@ test "says what's wrong with its files" with scenarios {
   })
 }
 
-// Each mistake is one replacement in a good design.
-table Mistake    | good: Str | bad: Str  | message: Str {
-  no_poles       | `": 15,`  | `": 0,`   | `"motor.pole_pairs": must be 1 to 100`
-  negative       | "42"      | "-42"     | `"battery.min_volts": must be 0.001 to 1000`
-  too_precise    | "42"      | "42.0001" | `"battery.min_volts": must have at most 3 digits after the point`
-  tiny_exponent  | "240"     | "2.4e-4"  | `"motor.d_inductance_microhenries": must have at most 3 digits after the point`
-  misspelled     | "eddy"    | "edy"     | `"motor": line 9: edy_watts isn't allowed here. Did you mean eddy_watts?`
-  uneven_speeds  | "1500"    | "1510"    | `"axes": max_rpm must be 1 to 255 times step_rpm, exactly`
-  many_speeds    | "1500"    | "6400"    | `"axes": max_rpm must be 1 to 255 times step_rpm, exactly`
-  uneven_torques | "0.5"     | "0.3"     | `"axes": max_newton_meters must be 1 to 255 times step_newton_meters, exactly`
-  fine_step      | "0.01"    | "0.001"   | "motor.max_amps must be 1 to 32,767 times axes.step_amps"
-  coarse_step    | "0.01"    | "46"      | "motor.max_amps must be 1 to 32,767 times axes.step_amps"
-}
-
-test "says what's wrong with a design" with scenarios {
-  mistake = each(Mistake.all)
-  with_tool(() => {
-    write_file("bad.json", commuter.replace(mistake.good, mistake.bad))
-    expect run_command("bad.json out") == refusal("the design is invalid: {mistake.message}")
-    expect read_file_bytes("out/table.bin") is none
-  })
-}
-
-const uneven_braking =
-  "braking.max_newton_meters must be 1 to 255 times axes.step_newton_meters, exactly"
-
-table BrakingMistake | section: Str                | message: Str {
-  uneven             | `{"max_charge_amps": 10, "max_newton_meters": 15.2}` | uneven_braking
-  under_a_step       | `{"max_charge_amps": 10, "max_newton_meters": 0.25}` | uneven_braking
-  many_torques       | `{"max_charge_amps": 10, "max_newton_meters": 128}` | uneven_braking
-  no_torque          | `{"max_charge_amps": 10, "max_newton_meters": 0}` | `"braking.max_newton_meters": must be 0.001 to 1000`
-  huge_torque        | `{"max_charge_amps": 10, "max_newton_meters": 1000.5}` | `"braking.max_newton_meters": must be 0.001 to 1000`
-  negative           | `{"max_charge_amps": -0.001, "max_newton_meters": 15}` | `"braking.max_charge_amps": must be 0 to 1000`
-  huge_charge        | `{"max_charge_amps": 1000.001, "max_newton_meters": 15}` | `"braking.max_charge_amps": must be 0 to 1000`
-  too_precise        | `{"max_charge_amps": 1.0001, "max_newton_meters": 15}` | `"braking.max_charge_amps": must have at most 3 digits after the point`
-  no_charge_field    | `{"max_newton_meters": 15}` | `"braking.max_charge_amps": is needed`
-  no_torque_field    | `{"max_charge_amps": 10}`   | `"braking.max_newton_meters": is needed`
-  unknown_field      | `{"max_charge_amps": 10, "max_newton_meters": 15, "x": 1}` | `"braking": line 20: the name at column 63 isn't allowed here`
-  null_section       | "null"                      | `"braking": is null`
-}
-
-test "says what's wrong with a braking section" with scenarios {
-  mistake = each(BrakingMistake.all)
-  with_tool(() => {
-    good = `{ "max_charge_amps": 10, "max_newton_meters": 15 }`
-    write_file("bad.json", commuter_braking.replace(good, mistake.section))
-    expect run_command("bad.json out") == refusal("the design is invalid: {mistake.message}")
-    expect read_file_bytes("out/table.bin") is none
-  })
-}
-
-table CapMistake | watts: Str  | message: Str {
-  negative       | "-1"        | "must be 0 to 10000"
-  barely_below   | "-0.001"    | "must be 0 to 10000"
-  huge           | "10000.001" | "must be 0 to 10000"
-  too_precise    | "275.0001"  | "must have at most 3 digits after the point"
-  tiny           | "0.0005"    | "must have at most 3 digits after the point"
-  tiny_exponent  | "1e-4"      | "must have at most 3 digits after the point"
-  zero_exponent  | "1.0005e0"  | "must have at most 3 digits after the point"
-  null_cap       | "null"      | "is null"
-  quoted_word    | `"hot"`     | "must be a number"
-  quoted_huge    | `"10001"`   | "must be 0 to 10000"
-  flag           | "true"      | "must be a number"
-  list           | "[275]"     | "must be a number"
-}
-
-test "says what's wrong with a cap on heat" with scenarios {
-  mistake = each(CapMistake.all)
-  with_tool(() => {
-    write_file("bad.json", commuter_with_cap(mistake.watts))
-    expect run_command("bad.json out")
-      == refusal("the design is invalid: \"braking.max_winding_watts\": {mistake.message}")
-    expect read_file_bytes("out/table.bin") is none
-  })
-}
-
 test "a cap on heat may be in quotes" with scenarios {
   with_tool(() => {
     write_file("quoted.json", commuter_with_cap(`"275"`))
@@ -484,12 +401,4 @@ test "a cap on heat may be in quotes" with scenarios {
         """,
     }
   })
-}
-
-test "a cap on heat is optional, and is read exactly" {
-  expect design.parse(commuter_braking).max_winding_watts() is none
-
-  (text, milliwatts) =
-    each(("0", 0), ("14.999", 14_999), ("10000", 10_000_000), ("2.75e2", 275_000), ("1e-3", 1))
-  expect design.parse(commuter_with_cap(text)).max_winding_watts()?.units == milliwatts
 }

@@ -1,6 +1,6 @@
 // The tests in this folder run the real main on a simulated machine, with these helpers.
 import json
-import server/scenarios { CommandResult }
+import server/scenarios { CommandResult, run_command, write_file }
 import ../main
 import ../samples
 
@@ -14,6 +14,11 @@ pub fn with_tool(scene: fn()) {
     files: [("round.json", round), ("other.json", other)],
     scene,
   )
+}
+
+pub fn run_design(source: Str, folder: Str = "out") -> CommandResult {
+  write_file("design.json", source)
+  run_command("design.json {folder}")
 }
 
 pub fn refusal(message: Str) -> CommandResult {
