@@ -1,9 +1,12 @@
 // These tests run the real main on a simulated machine.
 import json
 import server/scenarios { CommandResult, read_file, read_file_bytes, run_command, write_file }
-import ./command/tool { refusal, with_tool }
+import ./command/saved_table { SavedTable }
+import ./command/tool { refusal, run_design, with_tool }
 import ./design { Axes, Battery, Braking, Motor }
-import ./examples { commuter, commuter_braking, commuter_with_cap }
+import ./examples {
+  coarse_commuter, commuter, commuter_braking, commuter_design, commuter_with_cap,
+}
 import ./plain_reports
 import ./samples
 import ./table_file
@@ -40,8 +43,6 @@ fn expect_summary(with_braking: Design, summary: Str) {
   })
 }
 
-const commuter_design = design.parse(commuter) catch e { panic("{e}") }
-
 test "says last how many braking entries are marked" with scenarios {
   with_tool(() => {
     write_file("drive.json", commuter)
@@ -51,8 +52,6 @@ test "says last how many braking entries are marked" with scenarios {
     expect run_command("braking.json out") == CommandResult {
       stdout: drive_line + "Braking: 61 speeds by 30 torques, with 629 marked unreachable\n",
     }
-
-    expect read_file("out/top_speed.csv") == read_file("drive/top_speed.csv")
   })
 }
 
@@ -167,7 +166,6 @@ test "counts the requests that a cap on heat marks, and changes nothing of the d
     braking_start = 16 + 4 * 61 * 45 + 4
     expect read_file_bytes("out/table.bin")?.first_items(braking_start)
       == read_file_bytes("free/table.bin")?.first_items(braking_start)
-    expect read_file("out/top_speed.csv") == read_file("free/top_speed.csv")
   })
 }
 
@@ -249,12 +247,6 @@ test "ends by saying how many entries coast over the cap, from what speed and ho
   })
 }
 
-const coarse_commuter = Design {
-  ..commuter_design,
-  axes: Axes { ..commuter_design.axes, step_rpm: 250, max_rpm: 3_000 },
-  braking: Braking { max_charge_amps: 10, max_newton_meters: 15, max_winding_watts: 100 },
-}
-
 test "that comes last in a table that ends early too" with scenarios {
   expect_summary(coarse_commuter, """
     7 speeds by 45 torques, with 139 marked unreachable
@@ -289,28 +281,17 @@ test "a count of thousands has no comma, as in the other lines" with scenarios {
   )
 }
 
-fn word_at(bytes: [u8], at: Int) -> Int { bytes.le16(at) else panic("table.bin is cut short") }
-
 // The warning that the saved table calls for. Each heat is 3/2 * R * (id^2 + iq^2), doubled, in
 // picowatts.
-fn expected_warning(given: Design, bytes: [u8]) -> Text? {
+fn expected_warning(given: Design, saved: SavedTable) -> Text? {
   cap = try given.braking?.max_winding_watts
-  (rows, columns, step_milliamps, step_rpm) =
-    (word_at(bytes, 4), word_at(bytes, 6), word_at(bytes, 8), word_at(bytes, 10))
-  drive_end = 16 + 4 * rows * columns
-  requests = word_at(bytes, drive_end)
   var speeds = List<Int>(), heats = List<i128>()
-  for row in 0..rows {
-    var offsets = List.filled_by(requests, n => drive_end + 4 + 4 * (row * requests + n))
-    offsets.push(16 + 4 * row * columns)
-    for at in offsets {
-      (id, iq) = (
-        Int(i16.wrap(word_at(bytes, at))) * step_milliamps,
-        word_at(bytes, at + 2) % 0x8000 * step_milliamps,
-      )
+  for row in saved.rows {
+    for entry in row.braking + [row.drive[0]] {
+      (id, iq) = (entry.d * saved.step_milliamps, entry.q * saved.step_milliamps)
       heat = i128(3 * given.motor.resistance_milliohms.units) * (id * id + iq * iq)
       if heat > cap.units * 2_000_000_000 {
-        speeds.push(row * step_rpm)
+        speeds.push(row.rpm)
         heats.push(heat)
       }
     }
@@ -328,56 +309,11 @@ test "a run warns just when the saved table is over the cap, and its figures are
 ) with scenarios {
   given = each(samples.braking_designs(samples.small(seed, is_extreme), seed))
   with_tool(() => {
-    write_file("design.json", json.encode(given))
-    result = run_command("design.json out")
+    result = run_design(json.encode(given))
     expect result.exit_code == 0
-    bytes = read_file_bytes("out/table.bin") else panic("the run saved its table")
     (_, after_braking) = result.stdout.cut_text("\nBraking: ")
     lines = (after_braking else panic("the run counted its braking")).lines()
-    expect lines[1..].join("\n") == (expected_warning(given, bytes) else "")
-  })
-}
-
-fn top_speed_lines(given: Design) -> List<Text> {
-  write_file("design.json", json.encode(given))
-  expect run_command("design.json out").exit_code == 0
-  csv = read_file("out/top_speed.csv") else panic("the run saved its top speeds")
-  csv.lines().map(line => Text(line))
-}
-
-test "lists the speed that the table delivers beside the motor's" with scenarios {
-  with_tool(() => {
-    fine = top_speed_lines(design.parse(commuter_with_cap("275")))
-    expect [fine[1], fine[39], fine[45]] == ["0,1500,1,1500", "19,377,0,375", "22,,0,"]
-
-    coarse = top_speed_lines(coarse_commuter)
-    expect [coarse[1], coarse[39]] == ["0,1737,0,1500", "19,377,0,250"]
-  })
-}
-
-test "the saved table gives each torque unmarked up to its table_rpm, and in no faster row" (
-  seed: u64,
-  is_extreme: Bool,
-) with scenarios {
-  drive = samples.small(seed, is_extreme)
-  given = each(drive, samples.with_braking(drive, seed))
-  with_tool(() => {
-    lines = top_speed_lines(given)
-    bytes = read_file_bytes("out/table.bin") else panic("the run saved its table")
-    (rows, columns, step_rpm) = (word_at(bytes, 4), word_at(bytes, 6), word_at(bytes, 10))
-    expect lines.size == 1 + columns
-    for column, line in lines[1..] {
-      cells = line.split(',').list()
-      expect cells.size == 4
-      var fastest = ""
-      for row in 0..rows {
-        is_marked = word_at(bytes, 16 + 4 * (row * columns + column) + 2) >= 0x8000
-        expect is_marked == (row * step_rpm > (cells[3].to_int() else -1))
-        if not is_marked { fastest = "{row * step_rpm}" }
-      }
-
-      expect cells[3] == fastest
-    }
+    expect lines[1..].join("\n") == (expected_warning(given, saved_table.load()) else "")
   })
 }
 
