@@ -1,12 +1,7 @@
-// These tests run the real main on a simulated machine.
-import json
-import server/scenarios { CommandResult, read_file, read_file_bytes, run_command, write_file }
-import ./command/saved_table { SavedTable }
+// A whole run, on a simulated machine. The tests in command/ take each subject further.
+import server/scenarios { CommandResult, read_file, read_file_bytes, run_command }
 import ./command/tool { refusal, run_design, with_tool }
-import ./design { Axes, Battery, Braking, Motor }
-import ./examples {
-  coarse_commuter, commuter, commuter_braking, commuter_design, commuter_with_cap,
-}
+import ./examples { commuter_braking, commuter_capped }
 import ./plain_reports
 import ./samples
 import ./table_file
@@ -36,284 +31,13 @@ test "writes each file, and says where the table ends" with scenarios {
   })
 }
 
-fn expect_summary(with_braking: Design, summary: Str) {
+test "a cap on heat changes nothing in table.bin before the braking entries" with scenarios {
   with_tool(() => {
-    write_file("design.json", json.encode(with_braking))
-    expect run_command("design.json out") == CommandResult { stdout: summary + "\n" }
-  })
-}
-
-test "says last how many braking entries are marked" with scenarios {
-  with_tool(() => {
-    write_file("drive.json", commuter)
-    write_file("braking.json", commuter_braking)
-    drive_line = "61 speeds by 45 torques, with 1199 marked unreachable\n"
-    expect run_command("drive.json drive") == CommandResult { stdout: drive_line }
-    expect run_command("braking.json out") == CommandResult {
-      stdout: drive_line + "Braking: 61 speeds by 30 torques, with 629 marked unreachable\n",
-    }
-  })
-}
-
-test "brakes with a charging limit of 0" with scenarios {
-  expect_summary(
-    Design {
-      ..commuter_design,
-      axes: Axes { ..commuter_design.axes, step_rpm: 100, step_amps: 0.1 },
-      braking: Braking { max_charge_amps: 0, max_newton_meters: 10 },
-    },
-    """
-      16 speeds by 45 torques, with 317 marked unreachable
-      Braking: 16 speeds by 20 torques, with 173 marked unreachable
-      """,
-  )
-}
-
-test "a weak battery limits braking, since slow braking draws from it" with scenarios {
-  expect_summary(
-    Design {
-      ..commuter_design,
-      battery: Battery { min_volts: 42, max_amps: 4 },
-      axes: Axes {
-        step_rpm: 100,
-        max_rpm: 800,
-        step_newton_meters: 1,
-        max_newton_meters: 22,
-        step_amps: 0.1,
-      },
-      braking: Braking { max_charge_amps: 1_000, max_newton_meters: 22 },
-    },
-    """
-      9 speeds by 23 torques, with 154 marked unreachable
-      Braking: 9 speeds by 22 torques, with 86 marked unreachable
-      """,
-  )
-}
-
-test "braking ends where the table does, and may have one torque" with scenarios {
-  expect_summary(
-    Design {
-      ..commuter_design,
-      axes: Axes {
-        step_rpm: 250,
-        max_rpm: 3_000,
-        step_newton_meters: 2,
-        max_newton_meters: 22,
-        step_amps: 0.1,
-      },
-      braking: Braking { max_charge_amps: 10, max_newton_meters: 2 },
-    },
-    """
-      7 speeds by 12 torques, with 38 marked unreachable
-      The table ends at 1500 rpm: at 1750 rpm no currents are within the limits.
-      Braking: 7 speeds by 1 torque, with 1 marked unreachable
-      """,
-  )
-}
-
-test "braking may have one speed" with scenarios {
-  expect_summary(
-    Design { ..samples.hair_over, braking: Braking { max_charge_amps: 1, max_newton_meters: 6 } },
-    """
-      1 speed by 4 torques, with 3 marked unreachable
-      The table ends at 0 rpm: at 924 rpm no currents are within the limits.
-      Braking: 1 speed by 2 torques, with 2 marked unreachable
-      """,
-  )
-}
-
-test "brakes on a coarse grid, where the d inductance is the larger" with scenarios {
-  expect_summary(
-    Design {
-      ..commuter_design,
-      motor: Motor {
-        ..commuter_design.motor,
-        resistance_milliohms: 500,
-        d_inductance_microhenries: 600,
-        q_inductance_microhenries: 300,
-        max_amps: 60,
-      },
-      axes: Axes {
-        step_rpm: 500,
-        max_rpm: 1_000,
-        step_newton_meters: 1,
-        max_newton_meters: 4,
-        step_amps: 5,
-      },
-      braking: Braking { max_charge_amps: 0, max_newton_meters: 9 },
-    },
-    """
-      3 speeds by 5 torques, with 1 marked unreachable
-      Braking: 3 speeds by 9 torques, with 10 marked unreachable
-      """,
-  )
-}
-
-test "counts the requests that a cap on heat marks, and changes nothing of the drive"
-    with scenarios {
-  with_tool(() => {
-    write_file("free.json", commuter_braking)
-    write_file("capped.json", commuter_with_cap("275"))
-    expect run_command("free.json free").exit_code == 0
-    expect run_command("capped.json out") == CommandResult {
-      stdout: """
-        61 speeds by 45 torques, with 1199 marked unreachable
-        Braking: 61 speeds by 30 torques, with 682 marked unreachable
-
-        """,
-    }
-
+    expect run_design(commuter_braking, "free").exit_code == 0
+    expect run_design(commuter_capped).exit_code == 0
     braking_start = 16 + 4 * 61 * 45 + 4
     expect read_file_bytes("out/table.bin")?.first_items(braking_start)
       == read_file_bytes("free/table.bin")?.first_items(braking_start)
-  })
-}
-
-test "a cap on heat limits what the windings burn for a full battery" with scenarios {
-  expect_summary(
-    Design {
-      ..commuter_design,
-      axes: Axes { ..commuter_design.axes, step_rpm: 100, max_rpm: 800, step_amps: 0.1 },
-      braking: Braking { max_charge_amps: 0, max_newton_meters: 10, max_winding_watts: 100 },
-    },
-    """
-      9 speeds by 45 torques, with 96 marked unreachable
-      Braking: 9 speeds by 20 torques, with 133 marked unreachable
-      """,
-  )
-}
-
-// Each amp makes 0.3 Nm, and the windings burn 0.15 W for each squared amp.
-fn small_capped(step_rpm: Int, max_rpm: Int, max_winding_watts: design.Watts) -> Design {
-  Design {
-    motor: Motor {
-      ..samples.round_motor,
-      d_inductance_microhenries: 300,
-      q_inductance_microhenries: 300,
-      hysteresis_watts: 22,
-      eddy_watts: 14,
-      max_amps: 40,
-    },
-    battery: commuter_design.battery,
-    axes: Axes { step_rpm, max_rpm, step_newton_meters: 1.5, max_newton_meters: 6, step_amps: 1 },
-    braking: Braking { max_charge_amps: 10, max_newton_meters: 4.5, max_winding_watts },
-  }
-}
-
-test "heat may equal the cap, and a cap of 0 marks every request" with scenarios {
-  (watts, marked, warning): (design.Watts, Int, Str) = each(
-    (15, 5, ""),
-    (14.999, 7, ""),
-    (0, 9, "\nOver the cap while coasting: 1 entry from 400 rpm, with up to 1 W"),
-  )
-  expect_summary(small_capped(200, 400, watts), """
-    3 speeds by 5 torques, with 0 marked unreachable
-    Braking: 3 speeds by 3 torques, with {marked} marked unreachable{warning}
-    """)
-}
-
-test "a cap that's out of reach marks nothing more, and one of 0 keeps every row" with scenarios {
-  (max_winding_watts, marked, warning): (design.Watts, Int, Str) = each(
-    (10_000, 190, ""),
-    (0, 480, "\nOver the cap while coasting: 255 entries from 100 rpm, with up to 253 W"),
-  )
-  expect_summary(
-    Design {
-      ..commuter_design,
-      axes: Axes { ..commuter_design.axes, step_rpm: 100, step_amps: 0.1 },
-      braking: Braking { max_charge_amps: 10, max_newton_meters: 15, max_winding_watts },
-    },
-    """
-      16 speeds by 45 torques, with 317 marked unreachable
-      Braking: 16 speeds by 30 torques, with {marked} marked unreachable{warning}
-      """,
-  )
-}
-
-test "ends by saying how many entries coast over the cap, from what speed and how hot"
-    with scenarios {
-  (watts, marked, over) =
-    each(("100", 1_106, "439 entries from 1150 rpm"), ("250", 707, "1 entry from 1500 rpm"))
-  with_tool(() => {
-    write_file("capped.json", commuter_with_cap(watts))
-    expect run_command("capped.json out") == CommandResult {
-      stdout: """
-        61 speeds by 45 torques, with 1199 marked unreachable
-        Braking: 61 speeds by 30 torques, with {marked} marked unreachable
-        Over the cap while coasting: {over}, with up to 252 W
-
-        """,
-    }
-  })
-}
-
-test "that comes last in a table that ends early too" with scenarios {
-  expect_summary(coarse_commuter, """
-    7 speeds by 45 torques, with 139 marked unreachable
-    The table ends at 1500 rpm: at 1750 rpm no currents are within the limits.
-    Braking: 7 speeds by 30 torques, with 148 marked unreachable
-    Over the cap while coasting: 62 entries from 1250 rpm, with up to 252 W
-    """)
-}
-
-test "coasting with just the cap's heat isn't over it" with scenarios {
-  (watts, warning): (design.Watts, Str) = each(
-    (38.4, ""),
-    (38.399, "\nOver the cap while coasting: 1 entry from 1500 rpm, with up to 39 W"),
-  )
-  expect_summary(small_capped(500, 1_500, watts), """
-    4 speeds by 5 torques, with 1 marked unreachable
-    Braking: 4 speeds by 3 torques, with 6 marked unreachable{warning}
-    """)
-}
-
-test "a count of thousands has no comma, as in the other lines" with scenarios {
-  expect_summary(
-    Design {
-      ..commuter_design,
-      braking: Braking { max_charge_amps: 10, max_newton_meters: 22, max_winding_watts: 0 },
-    },
-    """
-      61 speeds by 45 torques, with 1199 marked unreachable
-      Braking: 61 speeds by 44 torques, with 2684 marked unreachable
-      Over the cap while coasting: 1336 entries from 25 rpm, with up to 252 W
-      """,
-  )
-}
-
-// The warning that the saved table calls for. Each heat is 3/2 * R * (id^2 + iq^2), doubled, in
-// picowatts.
-fn expected_warning(given: Design, saved: SavedTable) -> Text? {
-  cap = try given.braking?.max_winding_watts
-  var speeds = List<Int>(), heats = List<i128>()
-  for row in saved.rows {
-    for entry in row.braking + [row.drive[0]] {
-      (id, iq) = (entry.d * saved.step_milliamps, entry.q * saved.step_milliamps)
-      heat = i128(3 * given.motor.resistance_milliohms.units) * (id * id + iq * iq)
-      if heat > cap.units * 2_000_000_000 {
-        speeds.push(row.rpm)
-        heats.push(heat)
-      }
-    }
-  }
-
-  (slowest, hottest) = (try speeds.min(), try heats.max())
-  count = if speeds.size == 1 { "1 entry" } else { "{speeds.size} entries" }
-  watts = (hottest + 1_999_999_999_999) / 2_000_000_000_000
-  "Over the cap while coasting: {count} from {slowest} rpm, with up to {watts} W"
-}
-
-test "a run warns just when the saved table is over the cap, and its figures are the table's" (
-  seed: u64,
-  is_extreme: Bool,
-) with scenarios {
-  given = each(samples.braking_designs(samples.small(seed, is_extreme), seed))
-  with_tool(() => {
-    result = run_design(json.encode(given))
-    expect result.exit_code == 0
-    (_, after_braking) = result.stdout.cut_text("\nBraking: ")
-    lines = (after_braking else panic("the run counted its braking")).lines()
-    expect lines[1..].join("\n") == (expected_warning(given, saved_table.load()) else "")
   })
 }
 
@@ -323,18 +47,5 @@ test "says what's wrong with its files" with scenarios {
     expect run_command("round.json").exit_code == 2
     expect run_command("--help").stdout.contains("usage")
     expect run_command("round.json other.json").exit_code == 3
-  })
-}
-
-test "a cap on heat may be in quotes" with scenarios {
-  with_tool(() => {
-    write_file("quoted.json", commuter_with_cap(`"275"`))
-    expect run_command("quoted.json out") == CommandResult {
-      stdout: """
-        61 speeds by 45 torques, with 1199 marked unreachable
-        Braking: 61 speeds by 30 torques, with 682 marked unreachable
-
-        """,
-    }
   })
 }
