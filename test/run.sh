@@ -37,5 +37,13 @@ expect_text results/table.csv '600,-15,-3455,-2174,1,-11.059,-9.999,274.944,'
 expect_exit 2 "$PROGRAM" missing results
 expect_text err 'no such file or folder'
 
+expect_exit 3 "$PROGRAM" "$commuter" missing/../refused
+expect_text err 'access is denied'
+
+# With standard output closed, the summary is lost, but the files are saved all the same.
+expect_exit 0 "$PROGRAM" "$commuter" printed
+expect_exit 101 sh -c '"$@" >&-' sh "$PROGRAM" "$commuter" unprinted
+diff -r printed unprinted
+
 expect_exit 0 "$PROGRAM" --help
 expect_text out usage

@@ -63,6 +63,11 @@ test "says what's wrong with a field's value" with scenarios {
   )
 }
 
+test "refuses a 257th speed, however short the steps are" with scenarios {
+  short_steps = source_with("axes.step_rpm", "6", commuter)
+  expect_refused(source_with("axes.max_rpm", "1536", short_steps), bad_speeds)
+}
+
 // These reasons give a place in the file, so the examples keep their layout.
 test "says where an unknown name is" with scenarios {
   expect_refused(

@@ -1,20 +1,54 @@
-// What a run leaves in its folder when something gets in its way.
+// What a run leaves in its folder, above all when something gets in its way.
 import file_details
 import io
 import json
 import server/scenarios {
-  check_concurrent, main_host, power_loss, read_file, read_file_bytes, run_command, set_disk_fault,
-  write_file,
+  CommandResult, check_concurrent, main_host, power_loss, read_file, read_file_bytes, run_command,
+  set_disk_fault, write_file,
 }
 import sim
+import ../design { Axes, Design }
+import ../examples { commuter_design }
 import ../samples
-import ./tool { refusal, with_tool }
+import ./tool { refusal, run_design, with_tool }
+
+const small_commuter = Design {
+  ..commuter_design,
+  axes: Axes { ..commuter_design.axes, step_rpm: 250, step_newton_meters: 2, step_amps: 1 },
+}
+
+test "makes a missing folder, and those above it" with scenarios {
+  with_tool(() => {
+    expect run_design(json.encode(small_commuter), "a/b/out")
+      == CommandResult { stdout: "7 speeds by 12 torques, with 38 marked unreachable\n" }
+    expect files_in("a/b/out").all(file => file is not none)
+  })
+}
+
+test "a file that has the folder's name is left alone" with scenarios {
+  with_tool(() => {
+    write_file("taken", "not a folder\n")
+    result = run_design(json.encode(small_commuter), "taken")
+    expect result.exit_code == 3 and result.stdout == "" and result.stderr.contains("folder")
+    expect read_file("taken") == "not a folder\n"
+  })
+}
 
 test "never overwrites the design" with scenarios {
   with_tool(() => {
     write_file("table.bin", json.encode(samples.round))
     expect run_command("table.bin .") == refusal("table.bin would overwrite the design")
     expect read_file("table.bin") == json.encode(samples.round)
+  })
+}
+
+test "a design in the folder is left as it was, whichever output's name it has" with scenarios {
+  name = each(file_names)
+  with_tool(() => {
+    write_file("out/{name}", json.encode(small_commuter))
+    before = files_in("out")
+    expect run_command("out/{name} out") == refusal("{name} would overwrite the design")
+    expect files_in("out") == before
   })
 }
 

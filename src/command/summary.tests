@@ -21,6 +21,19 @@ test "says how many drive entries are marked" with scenarios {
   expect_summary_of(commuter, "61 speeds by 45 torques, with 1199 marked unreachable")
 }
 
+test "a table may end at rest" with scenarios {
+  expect_summary(
+    Design {
+      ..commuter_design,
+      axes: Axes { ..commuter_design.axes, step_rpm: 2_000, max_rpm: 4_000, step_amps: 1 },
+    },
+    """
+      1 speed by 45 torques, with 4 marked unreachable
+      The table ends at 0 rpm: at 2000 rpm no currents are within the limits.
+      """,
+  )
+}
+
 test "counts the marked braking entries on a line of their own" with scenarios {
   expect_summary_of(commuter_braking, """
     61 speeds by 45 torques, with 1199 marked unreachable
@@ -231,6 +244,27 @@ test "a count of thousands has no comma, as in the other lines" with scenarios {
       61 speeds by 45 torques, with 1199 marked unreachable
       Braking: 61 speeds by 44 torques, with 2684 marked unreachable
       Over the cap while coasting: 1336 entries from 25 rpm, with up to 252 W
+      """,
+  )
+}
+
+test "sums up a table with the most speeds and torques" with scenarios {
+  expect_summary(
+    Design {
+      ..commuter_design,
+      axes: Axes {
+        step_rpm: 6,
+        max_rpm: 1_530,
+        step_newton_meters: 0.1,
+        max_newton_meters: 25.5,
+        step_amps: 3,
+      },
+      braking: Braking { max_charge_amps: 10, max_newton_meters: 25.5, max_winding_watts: 100 },
+    },
+    """
+      256 speeds by 256 torques, with 35746 marked unreachable
+      Braking: 256 speeds by 255 torques, with 50716 marked unreachable
+      Over the cap while coasting: 16899 entries from 1122 rpm, with up to 292 W
       """,
   )
 }
