@@ -33,19 +33,18 @@
   so. Braking adds no rows, even where a braking pair is within the limits.
 - Iron loss drags on the rotor, so the shaft drives with less than a request and brakes with more. It
   doesn't count toward the power that's returned to the battery.
-- Drive efficiency is the shaft's power over the battery's. It's 0 at rest, with no torque, and
-  wherever iron loss takes all the power.
 - A number in table.csv that rounds to zero has no sign.
 - A design with an unknown field, a null, or a number that would have to be rounded, is refused.
 - Any decimal may be in quotes, or have an exponent, but not both. If an unquoted one is in range but
   would have to be rounded, the reason is "must have at most 3 digits after the point", however it's
   written. For this, a range of "up to" begins just above 0, so a d inductance of `2.4e-4` gets that
   reason.
-- The output folder is made if it's missing, and the four files in it are replaced, unless one of
-  them is the design.
+- The output folder is made if it's missing, and the four files in it are replaced.
 - The four files stay together. Two runs into one folder take turns, and a run follows its folder if
   that's moved.
 - No file is replaced until all four new ones are written, so a full disk or a read-only file leaves
   the old results as they were. Each is then replaced whole, and table.bin last. A kill, a power cut
   or a disk error just then can leave new CSV files beside the old table.bin, until the next run.
 - An output file that's a symbolic link is refused. The folder may be one.
+- If standard output is a pipe that its reader has closed, the files are saved and the exit code is
+  141.

@@ -1,28 +1,29 @@
 # Current tables for scooter motors
 
-A command that finds the most efficient motor currents for every speed and torque, and writes them
-as a compact table for a scooter's controller. The q current mainly makes torque, and a negative d
-current weakens the magnets' field to allow more speed. A design may also ask for
-[braking](#braking).
+This command finds a motor's most efficient currents for every speed and torque, and writes them as a
+compact table for a scooter's controller. The motor takes two currents. The q current mainly makes
+torque, and a negative d current weakens the magnets' field to allow more speed.
+
+## Running it
+Give it a design, which describes the motor, the battery and the table's axes, and a folder for the
+results.
 
     $ stet build
     $ tmp/main examples/commuter.json tmp/commuter
     61 speeds by 45 torques, with 1199 marked unreachable
 
-| It writes | Holding |
+It writes table.bin for the controller, and table.csv, efficiency.csv and top_speed.csv for you. The
+table has a row for each speed, and an *entry*, which is a pair of currents, for each torque that a
+rider may request. Every entry keeps the *three limits*, on the motor's current, the battery's current
+and the battery's voltage. A request that's out of reach is *marked*, and gets the most torque that
+those limits allow.
+
+| Exit code | Meaning |
 |-|-|
-| table.bin | The integer table, for the controller |
-| table.csv | The same entries, each with its torque, battery current and losses |
-| efficiency.csv | The efficiency map, in percent, by speed and torque. Unreachable cells are empty |
-| top_speed.csv | The highest rpm for each torque, both the motor's and the table's |
-
-In top_speed.csv, `top_rpm` is the highest whole rpm at which the motor can make the torque. It stops
-at `max_rpm`, and `capped_by_max_rpm` is 1 where it did. **What a rider gets is `table_rpm`,** the
-speed of the fastest row whose drive entry for that torque isn't marked. Each is empty if there's no
-such speed. The example's line `19,377,0,375` says that the motor could make 19 Nm up to 377 rpm, and
-that the table gives it up to 375 rpm.
-
-It exits with 2 for a bad command line or design, and with 3 if it can't write its results.
+| 0 | The four files were saved. |
+| 2 | The command line or the design is bad, or a result would overwrite the design. |
+| 3 | The results couldn't be saved. A folder such as `missing/../out` is refused this way too. |
+| 101 | Standard output couldn't be written, though the files were still saved. A failed internal check also gives 101, and replaces no file. |
 
 ## The design
 Start from [examples/commuter.json](examples/commuter.json). Every field is required, though the
@@ -32,10 +33,10 @@ phase.
 
 | Field | Range | Meaning |
 |-|-|-|
-| motor.pole_pairs | 1 to 100 | |
+| motor.pole_pairs | 1 to 100 | The magnets' pairs of poles |
 | motor.resistance_milliohms | up to 10,000 | Of one phase |
-| motor.d_inductance_microhenries, q_inductance_microhenries | up to 100,000 | |
-| motor.magnet_flux_milliwebers | up to 1,000 | |
+| motor.d_inductance_microhenries, q_inductance_microhenries | up to 100,000 | The inductance for each current |
+| motor.magnet_flux_milliwebers | up to 1,000 | The magnets' flux linkage |
 | motor.hysteresis_watts, eddy_watts | 0 to 10,000 | Iron loss at 1,000 rpm with no current. Both scale with flux squared, the first with speed and the second with speed squared |
 | motor.max_amps | up to 1,000 | The limit on √(d² + q²) |
 | battery.min_volts | up to 1,000 | The lowest voltage under load. The phase voltage is limited to this over √3, so take off any headroom that the controller needs |
@@ -47,72 +48,69 @@ phase.
 | braking.max_newton_meters | up to 1,000 | The hardest braking request. It's 1 to 255 whole times axes.step_newton_meters |
 | braking.max_winding_watts | 0 to 10,000 | Optional. The most heat that braking may put into the windings |
 
-The motor is the usual steady-state model, whose equations are in [src/limits.stet](src/limits.stet).
-It has no saturation, heating or inverter loss.
+The motor follows the usual steady-state equations, which are in [src/limits.stet](src/limits.stet).
+They leave out saturation, temperature and inverter loss.
 
 ## Braking
-Don't brake by negating a drive entry, which can charge the battery too hard. With a `braking`
-section, each row gains a braking request for every step of torque, from one step up. The rows, the
-drive entries and top_speed.csv stay as they are.
+Don't brake by negating a drive entry, which can charge the battery too hard. Add a `braking` section,
+and each row gains a braking request for every step of torque.
 
     $ tmp/main examples/commuter_braking.json tmp/commuter
     61 speeds by 45 torques, with 1199 marked unreachable
     Braking: 61 speeds by 30 torques, with 629 marked unreachable
 
-- A braking pair has d and q both zero or negative, and makes no forward torque. It's *permitted* in
-  a row if, at that speed and every slower one, it keeps the three limits and returns at most
-  `min_volts` times `max_charge_amps`. Slow braking draws from the battery, so `battery.max_amps`
-  limits it too. It also has to be within any `max_winding_watts`.
-- A pair *meets* a request if it brakes at least that hard, and wouldn't with one step less of q. The
-  entry is the permitted pair that meets it with the least loss.
-- If none does, the request is marked, and gets the hardest permitted braking that's weaker, which
-  may be none. A harder request in the same row may still be met, so read each entry's own mark.
-- At 0 rpm, braking would push the scooter backward, so every request is marked, with no current.
+A braking pair has no positive current, and makes no forward torque. It's *permitted* if it keeps the
+three limits, the charging limit and any cap on heat, at its row's speed and every slower one. Slow
+braking draws from the battery, so `battery.max_amps` limits it too.
 
-**Braking can heat the windings.** Where the charging limit binds, an entry uses extra d current to
-burn the surplus in them, and with a limit of 0 they burn all of it. For the example at 600 rpm:
+A pair *meets* a request if it brakes at least that hard, and wouldn't with one step less of q. The
+entry is the permitted pair that meets it with the least loss. If there's none, the request is marked,
+and gets the hardest permitted braking that's weaker, which may be none at all. A harder request may
+still be met, so read each entry's own mark. At 0 rpm every request is marked, with no current.
 
-| Request | Gets | d current | Charges at | Heat in the windings |
-|-|-|-|-|-|
-| 5 Nm | 5.0 Nm | -1.9 A | 7.0 A | 22 W |
-| 10 Nm | 10.0 Nm | -29.3 A | 10.0 A | 209 W |
-| 15 Nm, marked | 12.0 Nm | -38.5 A | 10.0 A | 334 W |
+**Braking can heat the windings.** Where the charging limit binds, an entry burns the surplus in them
+with extra d current, for as long as the braking lasts. At 600 rpm, the example burns 22 W for 5 Nm,
+209 W for 10 Nm and 334 W for its hardest braking. To cap that heat, set `max_winding_watts` to what
+the motor can shed, as [examples/commuter_capped.json](examples/commuter_capped.json) does. Heat is the
+exact copper loss, and may equal the cap. The cap doesn't apply to driving.
 
-The model has no temperature, and on a long descent that heat lasts as long as the braking. To cap
-it, set `max_winding_watts` to what the motor can shed. Without that, only the limits on current and
-voltage bound it.
+**An entry that coasts can be over the cap.** At high speed, even coasting takes d current to keep the
+voltage limit, and that limit comes first. So a marked request that has no weaker pair within the cap
+coasts with the least d current that's safe. A closed throttle can be over the cap too. It uses the
+drive entry for no torque, which may also spend d current to save iron loss, even at low speed.
 
-    $ tmp/main examples/commuter_capped.json tmp/commuter
-    61 speeds by 45 torques, with 1199 marked unreachable
-    Braking: 61 speeds by 30 torques, with 682 marked unreachable
-
-That design's cap is 275 W. At 600 rpm, 11 Nm is still met, with 271.3 W. A request for 15 Nm is
-marked and gets 11.06 Nm, with 274.9 W.
-
-- A pair's heat is its copper loss, taken exactly, and not as table.csv rounds it for `copper_w`. It
-  may equal the cap. Iron loss doesn't count.
-- With a cap of 0, every braking request is marked.
-- The cap doesn't apply to driving, and changes neither the rows nor the files' layout.
-- **At high speed, an entry that doesn't brake can be over the cap.** Even coasting takes d current
-  there, to keep the voltage limit, and that limit comes first. If a marked request has no weaker
-  pair within the cap, it coasts with the least d current that's safe. For the example, that burns
-  48 W at 1,000 rpm and 252 W at 1,500 rpm, so a cap of 275 W holds for every braking entry. A
-  gentle request never brakes harder to run cooler.
-- **So can a closed throttle,** which is the drive entry for no torque. It has the least total loss,
-  so it may spend d current to save iron loss, even where the voltage limit needs none.
-
-If any such entry is over the cap, the run ends with one more line, and still exits with 0. With a cap
-of 100 W, the example prints:
+If any such entry is over the cap, the run says so, and still exits with 0. With a cap of 100 W, the
+example ends with this line, which gives the slowest row that has one, and the most heat, rounded up.
 
     Over the cap while coasting: 439 entries from 1150 rpm, with up to 252 W
 
-That counts the braking and closed-throttle entries whose heat is above the cap, and no other drive
-entry. The speed is the slowest row that has one, and the watts are the hottest one's, rounded up.
+**A blend of entries can exceed the charging limit,** as when a controller ramps from one to another.
+It burns less in the windings than its ends do, and the battery gets the rest. With a
+`max_charge_amps` of 0, the example's pair halfway from a closed throttle to 14 Nm of braking at
+225 rpm charges at 1.66 A, though neither entry charges at all.
 
-In table.csv, each speed's braking lines come before its drive lines, hardest first. The request, q
-and torque carry their signs, and the battery's current is negative when it's charging.
-efficiency.csv has columns in the same order, headed like `-0.5 Nm`. Braking efficiency is the power
-returned over that power plus the copper and iron loss, or 0 if none is returned.
+## The reports
+**table.csv** has a line for each entry. At each speed the requests rise, from the hardest braking.
+
+| Column | Meaning |
+|-|-|
+| rpm | The row's speed |
+| requested_nm | The torque that's requested, which is negative for braking |
+| d_steps, q_steps | The two currents, in steps of `step_amps`. For braking, q is zero or negative |
+| unreachable | 1 if the request is marked, and otherwise 0 |
+| torque_nm | The torque that the currents make, before iron loss takes its share from the shaft |
+| battery_a | The battery's current at `min_volts`, which is negative when it's charging |
+| copper_w, iron_w | The losses in the windings and in the iron, in watts |
+
+**efficiency.csv** has a line for each speed and a column for each request, in percent. A marked
+request's cell is empty. Driving's efficiency is the shaft's power over the battery's. Braking's is
+the power returned over that power plus both losses. Each is 0 if no power gets through.
+
+**top_speed.csv** has a line for each drive torque. `top_rpm` is the highest whole rpm at which the
+motor can make it, up to `max_rpm`, and `capped_by_max_rpm` is 1 if it reached that. What a rider gets
+is `table_rpm`, the speed of the fastest row that doesn't mark the torque. Either speed is empty if
+there's none. So `19,377,0,375` says that the motor could make 19 Nm up to 377 rpm, and that the table
+gives it up to 375 rpm.
 
 ## table.bin
 All numbers are little-endian.
@@ -139,114 +137,52 @@ All numbers are little-endian.
 Between two rows, a controller should use the faster one. The table promises nothing above its last
 row, or for a blend of entries.
 
-**A blend can exceed the charging limit,** as when a controller ramps from one entry to another. It
-burns less in the windings than its ends do, and the battery gets the rest. With a `max_charge_amps`
-of 0, the example's pair halfway from a closed throttle to 14 Nm of braking at 225 rpm charges at
-1.66 A, though neither entry charges at all.
+## What's proved and what's only tested
+The search isn't proved. It proposes pairs, and checks in exact integers accept them or stop the
+program. The rules are about the motor's equations at `min_volts`, with pi rounded up to 355/113, and
+about the pairs that a table could hold.
+
+**These rules are checked on every run,** by checks that are proved to ensure them:
+- Every entry keeps the three limits at every whole rpm from its row's down to rest. A braking entry
+  keeps the charging limit too.
+- A drive entry is marked just when no pair within the limits reaches its request, and then has the
+  most torque that they allow.
+- A braking request gets a permitted pair that meets it, or else is marked and served as
+  [described above](#braking).
+- No drive entry brakes, no braking entry drives, and a closed throttle makes no torque. No entry is a
+  whole step of q beyond its request.
+- No entry brakes with more heat than the cap, and the cap forbids no pair that's within it. A braking
+  entry that's over the cap is marked, and coasts in the coolest way that keeps the other limits.
+- The table ends before `max_rpm` only where every pair brakes or breaks a limit.
+- The motor can make each torque at every whole rpm up to its `top_rpm`, and at no faster one up to
+  `max_rpm`.
+
+**These are proved** of a table that has passed those checks:
+- The bytes that are made for table.bin hold just its header and its entries, laid out as above.
+- The table gives each torque unmarked in every row up to its `table_rpm`, and in no faster one.
+- The figures for `Over the cap while coasting` are found just when such an entry exists, and are true
+  of the table.
+
+**These are only tested:**
+- The losses are the least possible, within 0.001%. Nothing checks this on a run. Tests compare
+  generated motors with a plain version that shares no code with the program, and with a search of
+  every d current. Parts of the reasoning are proved: the drive's rule for ending its search
+  ([src/convexity.stet](src/convexity.stet)), and its margin for rounding in the sums
+  ([src/rounding.stet](src/rounding.stet)).
+- A run finishes, with no failed check or overflow.
+- The design is read or refused as above, and the motor's equations are the textbook's.
+- The files are saved, and the reports and the printed lines match the table.
+- A run that can't write one file replaces none. After a kill, a power cut or a disk failure, each
+  file is whole, and table.bin is never newer than the reports.
+
+`stet prove` checks the proofs. `stet test --scripts` runs the tests, and also checks the built
+program's table.bin in exact fractions, for the examples and at the largest size.
 
 ## How it searches
 The grid is every pair of integers that the table could hold, so no rounding comes after the limits
-are tested. SIMD loops calculate the torque, voltage and losses of the pairs that just reach each
-torque, for 16 speeds or 16 d currents at a time. They start at an estimate of the best d current,
-and go outward until a bound shows that no pair further out can win ([src/grid.stet](src/grid.stet)
-says why). A pair that's too near a limit for floats to tell is settled in exact integers.
+are tested. For driving, SIMD loops start at an estimate of the best d current, and go outward until
+no pair further out can win ([src/grid.stet](src/grid.stet)). Braking's permitted pairs can have gaps,
+so that search tries every d current ([src/braking_runs.stet](src/braking_runs.stet)).
 
-Braking's permitted pairs can have gaps, so that search tries every d current. It finds each one's
-permitted runs of q in exact integers ([src/braking_runs.stet](src/braking_runs.stet)), and a SIMD loop
-compares their losses for 16 requests at a time.
-
-| On four cores | Time | Memory |
-|-|-|-|
-| examples/commuter.json | 3 ms | 3.0 MB |
-| A sweep of 60 hub motors, with 128 to 256 speeds and torques | 0.4 s in all | 3.4 MB |
-| test/largest.json, with 256 speeds, 256 torques and 1.7 billion pairs at each speed | 12 ms | 3.4 MB |
-| examples/commuter_braking.json | 12 ms | 3.7 MB |
-| test/largest_braking.json, which adds 255 braking requests to the largest | 0.5 s | 11 MB |
-| The same with a cap of 300 W | 0.3 s | 7 MB |
-
-Over half of the sweep's time goes to writing and syncing the files, and it takes about 4% longer
-without AVX-512. A motor whose loss hardly changes with its d current has many more pairs to compare.
-The slowest one found takes 1.4 s. Braking has added at most 0.7 s.
-
-## What's proved, checked and tested
-The vector search isn't proved. It proposes pairs, and checks in exact integers accept them or stop
-the program before any file is replaced. It's proved that the results of a run that finishes keep the
-rules below. Every rule also relies on these things, which are only tested:
-- That a run finishes. A failed check would stop it, and so would an overflow.
-- That the design, with its limits and its cap, is read or refused as above.
-- That the motor's equations are the textbook's.
-- That table.bin's bytes are saved, and that the CSV files and the printed lines match the results.
-
-The rules are about the motor's equations at `min_volts`, with pi rounded up to 355/113, and the
-pairs that a table could hold. "Torque" is what the currents make, before iron loss takes its share
-from the shaft. The *three limits* are the motor's current, the battery's current and its voltage.
-
-**Checked on every run,** by checks that are proved to ensure these rules.
-
-For driving:
-- Every entry keeps the three limits at every whole rpm from its row's down to rest.
-- An entry is marked just when no pair within those limits reaches its request. It then has the most
-  torque that they allow.
-- No entry brakes, or has a step of q current that its request doesn't need. A request for no torque
-  makes none.
-- The table ends before `max_rpm` only where every pair brakes or breaks a limit.
-- The motor can make at least each listed torque at every whole rpm up to its `top_rpm`, and at no
-  faster one up to `max_rpm`.
-
-For braking, where [*permitted* and *meets*](#braking) are as above:
-- Every entry keeps the three limits and the charging limit at every whole rpm from its row's down to
-  rest.
-- No entry drives, or brakes a whole step of q harder than its request.
-- At 0 rpm every request is marked, with no current.
-- Above 0 rpm, a request gets a permitted pair that meets it, if there is one. Otherwise it's marked,
-  and gets the hardest permitted braking that's weaker, or coasts if there's none.
-- No entry brakes with more heat than the cap, and the cap forbids no pair that's within it. A cap of
-  0 marks every request.
-- **An entry that coasts can be over the cap.** It's then marked and has no q current, and no cooler
-  way to coast keeps the other limits. A closed throttle uses a drive entry, which has no cap.
-
-**Proved,** of a table that has passed those checks:
-- The bytes that are made for table.bin hold the header's numbers and just those entries, laid out as
-  above.
-- The table gives each torque unmarked in every row up to its `table_rpm`, which is a row's speed, and
-  in no faster one. Writing that speed in top_speed.csv is only tested.
-- Figures for `Over the cap while coasting` are found just when a braking or closed-throttle entry is
-  hotter than the cap, and the count, the speed and the watts are as described above. Printing them is
-  only tested.
-
-**Proved in part:** that the drive's search skips no better pair.
-- The search goes outward from its best pair. It may stop at a d current where making just the
-  requested torque would break a limit or lose more, even with a fractional q. In exact arithmetic,
-  no pair further out can win ([src/convexity.stet](src/convexity.stet)). That the loops follow this
-  rule is only tested.
-- The search leaves a margin for rounding. Adding up the loss and the limits in 32 bits, and not 64,
-  uses less than a third of it ([src/rounding.stet](src/rounding.stet)). That the numbers going into
-  those sums are in range, and accurate enough, is only tested.
-
-**Only tested,** against a plain version in 64-bit floats that shares no code with the program, on
-generated motors from across the ranges:
-- The losses are the least possible, within 0.001%. Nothing checks this on a run. On coarse grids
-  the plain version visits every pair. On fine ones, and for sampled entries of full-size tables, it
-  tries every d current. For braking it covers coarse grids, and fine ones are compared with a search
-  of every d current that shares the program's limits.
-- The reported losses and efficiencies follow the textbook's equations.
-
-The rest is only tested too:
-- The search picks the very pairs that a search of every d current does, ties included.
-- For generated designs, the line about the cap and `table_rpm` agree with the saved table.bin.
-- In every decimal field, a number that's only too precise is refused for its digits, whatever its
-  exponent, and a plain number is read the same in quotes.
-- The CSV files are byte for byte what plain formatting writes.
-- Apart from `table_rpm`, the two designs without braking that are named above give the same bytes as
-  before it was added, and the two with braking and no cap give the same as before there was one.
-- A run that can't write one of the four files replaces none. They stay together if the folder is
-  moved, or if two runs share it.
-- After a simulated kill, power cut or disk failure, each file is whole, and table.bin is never newer
-  than the other three, even on a disk that keeps a later rename and loses an earlier one.
-
-A script reads the built program's table.bin, for the example and at the largest size, and checks
-every entry's limits and mark in exact fractions. It also tries every d current for a lower loss, for
-each entry that the example reaches and for a spread of the largest table's. With braking, it checks
-every entry's four limits and mark in the same way, and tries every d current for a spread of them.
-Another does so with caps on heat, and checks every braking entry's heat too. Both check `table_rpm`,
-and any line about the cap, against table.bin.
+On four cores, the largest table takes about 12 ms, or up to a second with braking. A motor whose loss
+hardly changes with its d current can take a second or two.
