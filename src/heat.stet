@@ -59,8 +59,6 @@ pub fn watts_rounded_up(design: Design, squared_steps: Int) -> Int {
   prove every pair: Pair {
     (if squared_current(pair) <= squared_steps { burns_at_most(design, pair, watts) })
       and (if squared_current(pair) == squared_steps { not burns_at_most(design, pair, watts - 1) })
-  } by {
-    units_agree(design, pair)
   }
 
   watts
