@@ -160,8 +160,8 @@ about the pairs that a table could hold.
 **These are proved** of a table that has passed those checks:
 - The bytes that are made for table.bin hold just its header and its entries, laid out as above.
 - The table gives each torque unmarked in every row up to its `table_rpm`, and in no faster one.
-- The figures for `Over the cap while coasting` are found just when such an entry exists, and are true
-  of the table.
+- The figures for `Over the cap while coasting` are found just when a braking or closed-throttle entry
+  is over the cap, and are true of the table.
 
 **These are only tested:**
 - The losses are the least possible, within 0.001%. Nothing checks this on a run. Tests compare
